@@ -1,0 +1,15 @@
+# Notes
+
+## Open questions about the spec
+- **Is a diagonal move one grid step?** The spec doesn't say. Here a step goes north, south, east or west, so a diagonal neighbor is 2 steps away. A shoal 10 steps off on a diagonal is only about 7 cells away in a straight line.
+- **Is the chart's border a hazard?** Here it isn't. Only shallow cells count.
+- **Which cells does a route cover?** Here it's every cell that the straight line between two waypoints' centers touches, even at a corner, so a route can't slip between two shoals that meet diagonally.
+
+## Rules that must always hold
+1. Once the chart has settled, every distance is the one that a fresh calculation gives, and the shoal that a cell names is really there, at that distance.
+2. An answer that isn't marked unsettled is right, and finishing the pending work won't change it. That holds after a restart too.
+3. A route's clearance is the smallest distance of any cell that it touches.
+4. A wave stops at cells that it can't improve or invalidate.
+5. A kill, a power cut or a failing disk never loses a change that was reported, and never leaves half of one. The waves go on from their last save.
+6. A damaged file is reported, and never turned into an answer.
+7. Commands that run at the same time don't lose each other's changes, or see half of one.
