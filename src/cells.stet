@@ -1,0 +1,14 @@
+// What the chart knows about one spot. A spot that no wave has reached has no Cell.
+import ./geometry { Spot }
+
+// The file keeps a distance in 30 bits. A true distance needs only 17.
+pub type Distance = Int where 0 <= it < 1 << 30
+
+// A cell that isn't resting is on the unfinished edge of a wave.
+pub type State =
+  | resting
+  | spreading  // It has yet to offer its shoal to its neighbors.
+
+pub data Cell { nearest: Spot, distance: Distance, state: State }
+
+pub fn Cell.is_shoal(self) -> Bool { @distance == 0 }

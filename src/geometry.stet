@@ -1,0 +1,46 @@
+// Places on a chart, and the steps between them. x grows to the east, and y to the south.
+
+// The file keeps a coordinate in 16 bits.
+pub const max_side = 65_536
+
+pub type Coordinate = Int where 0 <= it < max_side
+pub data Spot { x: Coordinate, y: Coordinate }
+
+// A step goes north, south, east or west.
+pub fn Spot.steps_to(self, other: Spot) -> Int { (@x - other.x).abs() + (@y - other.y).abs() }
+
+// A rectangle of cells, which includes all four of its sides.
+pub data Area { left: Coordinate, top: Coordinate, right: Coordinate, bottom: Coordinate }
+  where left <= right and top <= bottom
+
+pub fn Area.between(a: Spot, b: Spot) -> Area {
+  Area { left: min(a.x, b.x), top: min(a.y, b.y), right: max(a.x, b.x), bottom: max(a.y, b.y) }
+}
+
+pub fn Area.width(self) -> Int { @right - @left + 1 }
+pub fn Area.height(self) -> Int { @bottom - @top + 1 }
+
+pub fn Area.has(self, spot: Spot) -> Bool {
+  @left <= spot.x <= @right and @top <= spot.y <= @bottom
+}
+
+// Row by row, from the northwest.
+pub fn Area.spots(self) -> List<Spot> {
+  var spots = List<Spot>()
+  for y in @top..=@bottom {
+    for x in @left..=@right { spots.push(Spot { x, y }) }
+  }
+
+  spots
+}
+
+// The spots of this area that are one step from `spot`, with a none for each side that has none.
+pub fn Area.neighbors(self, spot: Spot) -> [Spot?; 4] {
+  Spot { x, y } = spot
+  [
+    if x > @left { Spot { x: x - 1, y } } else { none },
+    if x < @right { Spot { x: x + 1, y } } else { none },
+    if y > @top { Spot { x, y: y - 1 } } else { none },
+    if y < @bottom { Spot { x, y: y + 1 } } else { none },
+  ]
+}
