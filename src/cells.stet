@@ -8,7 +8,8 @@ pub type Distance = Int where 0 <= it < 1 << 30
 pub type State =
   | resting
   | spreading  // It has yet to offer its shoal to its neighbors.
+  | clearing   // It has lost its shoal, and has yet to tell its neighbors.
 
 pub data Cell { nearest: Spot, distance: Distance, state: State }
 
-pub fn Cell.is_shoal(self) -> Bool { @distance == 0 }
+pub fn Cell.is_shoal(self) -> Bool { @distance == 0 and @state is not :clearing }
