@@ -36,6 +36,12 @@ pub fn Area.spots(self) -> List<Spot> {
 
 // The spots of this area that are one step from `spot`, with a none for each side that has none.
 pub fn Area.neighbors(self, spot: Spot) -> [Spot?; 4] {
+  claim if @has(spot) {
+    every other: Spot {
+      result.has(other) == (@has(other) and spot.steps_to(other) == 1)
+    }
+  }
+
   Spot { x, y } = spot
   [
     if x > @left { Spot { x: x - 1, y } } else { none },

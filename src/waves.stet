@@ -1,11 +1,18 @@
 // The rules of the waves, on a rectangle of cells in memory.
+import arrays
 import ./cells { Cell, State }
 import ./geometry { Area, Spot }
+import ./soundness {
+  clearing_keeps_anchors, has_same_shoals, is_cleared, is_sound, is_supported_in, steps,
+}
 
 pub type Patch { pub readonly area: Area, rows: List<List<Cell?>> }
   where rows.size == area.height() and every row in rows { row.size == area.width() }
 
 pub fn Patch.empty(area: Area) -> Patch {
+  claim result.area == area and is_sound(result)
+  claim every spot: Spot { result.at(spot) is none }
+
   Patch { area, rows: List.filled(area.height(), List<Cell?>.filled(area.width(), none)) }
 }
 
@@ -15,6 +22,10 @@ pub fn Patch.at(self, spot: Spot) -> Cell? {
 
 fn Patch.set(edit self, spot: Spot, cell: Cell?) {
   require @area.has(spot)
+  claim @area == old @area
+  claim every other: Spot {
+    @at(other) == if other == spot { cell } else { (old self).at(other) }
+  }
 
   @rows[spot.y - @area.top][spot.x - @area.left] = cell
 }
@@ -24,6 +35,12 @@ pub fn Patch.is_shoal(self, spot: Spot) -> Bool { @at(spot) is some(cell) and ce
 // Starts a wave of smaller distances. Returns false if the spot was a shoal already.
 pub fn Patch.add_shoal(edit self, spot: Spot) -> Bool {
   require @area.has(spot)
+  claim @area == old @area and result == not (old self).is_shoal(spot)
+  claim every other: Spot {
+    @is_shoal(other) == (other == spot or (old self).is_shoal(other))
+  }
+
+  claim if is_sound(old self) { is_sound(self) }
 
   if @is_shoal(spot) { return false }
   @set(spot, Cell { nearest: spot, distance: 0, state: :spreading })
@@ -33,6 +50,12 @@ pub fn Patch.add_shoal(edit self, spot: Spot) -> Bool {
 // Starts a wave that clears the cells that depended on this shoal. Returns false if there was none.
 pub fn Patch.dredge(edit self, spot: Spot) -> Bool {
   require @area.has(spot)
+  claim @area == old @area and result == (old self).is_shoal(spot)
+  claim every other: Spot {
+    @is_shoal(other) == (other != spot and (old self).is_shoal(other))
+  }
+
+  claim if is_sound(old self) { is_sound(self) }
 
   if not @is_shoal(spot) { return false }
   @set(spot, Cell { nearest: spot, distance: 0, state: :clearing })
@@ -41,6 +64,18 @@ pub fn Patch.dredge(edit self, spot: Spot) -> Bool {
 
 // Offers a cell's shoal to its neighbors. The wave stops at those that it wouldn't bring closer.
 fn Patch.spread(edit self, spot: Spot, cell: Cell) {
+  proved require @at(spot) == cell and cell.state is :spreading
+  claim @area == old @area and @at(spot) == Cell { ..cell, state: :resting }
+  claim every other: Spot {
+    if other != spot {
+      was = (old self).at(other)
+      is_improved = steps(spot, other) == 1
+        and @area.has(other)
+        and not (was is some(held) and held.distance <= cell.distance + 1)
+      @at(other) == if is_improved { Cell { ..cell, distance: cell.distance + 1 } } else { was }
+    }
+  }
+
   offer = Cell { ..cell, distance: cell.distance + 1 }
   for side in @area.neighbors(spot) {
     neighbor = side else continue
@@ -53,6 +88,9 @@ fn Patch.spread(edit self, spot: Spot, cell: Cell) {
 
 // Whether a neighbor still leads from this cell to its shoal.
 fn Patch.is_supported(self, spot: Spot, cell: Cell) -> Bool {
+  proved require @area.has(spot)
+  claim if result { is_supported_in(self, spot, cell) }
+
   @area.neighbors(spot).any(side => {
     side is some(neighbor)
       and @at(neighbor) is some(held)
@@ -62,29 +100,45 @@ fn Patch.is_supported(self, spot: Spot, cell: Cell) -> Bool {
   })
 }
 
-// Empties a cell. The wave goes on to the neighbors that depended on it, and stops at the others,
-// which will spread back into the gap.
+// What a spot holds once a neighbor at `lost_distance` has been cleared. If it depended on that
+// neighbor it's cleared next, and otherwise it will spread back into the gap.
 //
-// It asks whether a neighbor is supported, and not whether it names the same shoal. A short-lived
-// shoal may have taken this cell, and so cut off cells that still name an older one.
+// This asks whether it's supported, and not whether it names the same shoal. A short-lived shoal
+// may have taken the neighbor, and so cut off cells that still name an older one.
+fn Patch.after_loss(self, spot: Spot, lost_distance: Int) -> Cell? {
+  cell = try @at(spot)
+  is_lost =
+    cell.state is :clearing or (cell.distance > lost_distance and not @is_supported(spot, cell))
+  Cell { ..cell, state: if is_lost { :clearing } else { :spreading } }
+}
+
+// Empties a cell, and tells its neighbors.
 fn Patch.clear(edit self, spot: Spot, cell: Cell) {
-  @set(spot, none)
-  for side in @area.neighbors(spot) {
-    neighbor = side else continue
-    held = @at(neighbor) else continue
-    if held.state is :clearing { continue }
-    is_lost = held.distance > cell.distance and not @is_supported(neighbor, held)
-    @set(neighbor, Cell { ..held, state: if is_lost { :clearing } else { :spreading } })
+  proved require @at(spot) == cell and cell.state is :clearing
+  claim @area == old @area and is_cleared(old self, self, spot, cell)
+
+  sides = @area.neighbors(spot)
+  outcomes = arrays.map(sides, side => @after_loss(try side, cell.distance))
+  for index, side in sides {
+    if side is some(neighbor) { @set(neighbor, outcomes[index]) }
   }
+
+  @set(spot, none)
 }
 
 // Moves a wave's edge past one cell.
 fn Patch.step(edit self, spot: Spot) {
+  claim @area == old @area and has_same_shoals(self, old self)
+  claim if is_sound(old self) { is_sound(self) }
+
   cell = @at(spot) else return
   match cell.state {
     :resting => {}
     :spreading => @spread(spot, cell)
-    :clearing => @clear(spot, cell)
+    :clearing => {
+      @clear(spot, cell)
+      proof if is_sound(old self) { clearing_keeps_anchors(old self, self, spot, cell) }
+    }
   }
 }
 
@@ -99,20 +153,23 @@ fn is_sooner(a: Waiting, b: Waiting) -> Bool { a.distance < b.distance }
 // Finish all clearing before any spreading, or a dredged shoal's distances could keep running
 // ahead of the wave that clears them.
 pub fn Patch.advance(edit self, within: Area, state: State, max_steps: Size) -> Size {
-  var queue = Heap<Waiting>(), steps = 0
+  claim @area == old @area and has_same_shoals(self, old self)
+  claim if is_sound(old self) { is_sound(self) }
+
+  var queue = Heap<Waiting>(), taken = 0
   for spot in within.spots() {
     if @at(spot) is some(cell) and cell.state == state {
       queue.push(Waiting { spot, distance: cell.distance }, is_sooner)
     }
   }
 
-  while steps < max_steps {
+  while taken < max_steps {
     Waiting { spot, distance } = queue.pop(is_sooner) else break
 
     // A cell can be queued more than once.
     if not (@at(spot) is some(cell) and cell.state == state) { continue }
     @step(spot)
-    steps += 1
+    taken += 1
 
     for side in within.neighbors(spot) {
       if side is some(neighbor) and @at(neighbor) is some(next) {
@@ -123,5 +180,5 @@ pub fn Patch.advance(edit self, within: Area, state: State, max_steps: Size) -> 
     }
   }
 
-  steps
+  taken
 }
