@@ -13,3 +13,14 @@ pub type State =
 pub data Cell { nearest: Spot, distance: Distance, state: State }
 
 pub fn Cell.is_shoal(self) -> Bool { @distance == 0 and @state is not :clearing }
+
+// Whether this cell's wave could change an answer of `distance`, at a spot `steps_away` from it.
+// A spreading wave has to beat that distance. A clearing one only has to tie with it, since the
+// answer may then have come from the shoal that's gone.
+pub fn Cell.threatens(self, steps_away: Distance, distance: Int) -> Bool {
+  match @state {
+    :resting => false
+    :spreading => @distance + steps_away < distance
+    :clearing => @distance + steps_away <= distance
+  }
+}

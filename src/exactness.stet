@@ -1,0 +1,100 @@
+// What a sound patch's answers are worth. Nothing here is built into the program.
+import ./cells { Cell }
+import ./geometry { Spot }
+import ./soundness { is_anchored_at, is_sound, leans_on, steps }
+import ./waves { Patch }
+
+// The spot holds what a fresh calculation gives: a nearest shoal and the steps to it, or nothing
+// if there are no shoals.
+pub spec fn is_exact(patch: Patch, spot: Spot) -> Bool {
+  cell = patch.at(spot) else return every other: Spot { not patch.is_shoal(other) }
+  patch.is_shoal(cell.nearest)
+    and steps(spot, cell.nearest) == cell.distance
+    and every other: Spot {
+      if patch.is_shoal(other) { steps(spot, other) >= cell.distance }
+    }
+}
+
+pub spec fn is_out_of_reach(patch: Patch, spot: Spot, distance: Int) -> Bool {
+  every edge: Spot {
+    if patch.at(edge) is some(cell) { not cell.threatens(steps(edge, spot), distance) }
+  }
+}
+
+pub proof fn a_settled_patch_is_exact(patch: Patch, spot: Spot) {
+  require is_sound(patch), patch.area.has(spot)
+  require every other: Spot {
+    if patch.at(other) is some(cell) { cell.state is :resting }
+  }
+
+  claim is_exact(patch, spot)
+
+  if patch.at(spot) is some(cell) {
+    an_unthreatened_answer_is_exact(patch, spot, cell)
+  } else {
+    prove every other: Spot {
+      if patch.is_shoal(other) { patch.at(spot) is not none }
+    } by {
+      a_shoal_is_noticed(patch, other, spot, steps(other, spot) + 1)
+    }
+  }
+}
+
+// This holds while waves are under way elsewhere.
+pub proof fn an_unthreatened_answer_is_exact(patch: Patch, spot: Spot, cell: Cell) {
+  require is_sound(patch), patch.at(spot) == cell, is_out_of_reach(patch, spot, cell.distance)
+  claim is_exact(patch, spot)
+
+  the_named_shoal_is_there(patch, spot, cell)
+  prove every other: Spot {
+    if patch.is_shoal(other) { steps(spot, other) >= cell.distance }
+  } by {
+    if steps(other, spot) < cell.distance { a_shoal_is_noticed(patch, other, spot, cell.distance) }
+  }
+}
+
+// If no wave threatens `distance` at a spot, then any shoal that's closer than that already shows
+// in its cell. So a route's other cells hide nothing tighter than its clearance.
+pub proof fn a_shoal_is_noticed(patch: Patch, shoal: Spot, spot: Spot, distance: Int) {
+  require is_sound(patch), patch.is_shoal(shoal), patch.area.has(spot)
+  require steps(shoal, spot) < distance, is_out_of_reach(patch, spot, distance)
+  claim patch.at(spot) is some(cell) and cell.distance <= steps(shoal, spot)
+  decreases steps(shoal, spot)
+
+  if spot != shoal {
+    closer = if spot.x != shoal.x {
+      Spot { x: if spot.x < shoal.x { spot.x + 1 } else { spot.x - 1 }, y: spot.y }
+    } else {
+      Spot { x: spot.x, y: if spot.y < shoal.y { spot.y + 1 } else { spot.y - 1 } }
+    }
+
+    a_neighbor_is_out_of_reach(patch, spot, closer, distance)
+    a_shoal_is_noticed(patch, shoal, closer, distance - 1)
+    prove patch.at(closer) is some(cell) and cell.state is :resting
+  }
+}
+
+// Follows the cells that this one leans on, down to the shoal.
+proof fn the_named_shoal_is_there(patch: Patch, spot: Spot, cell: Cell) {
+  require is_sound(patch), patch.at(spot) == cell, is_out_of_reach(patch, spot, cell.distance)
+  claim patch.is_shoal(cell.nearest) and steps(spot, cell.nearest) <= cell.distance
+  decreases cell.distance
+
+  prove is_anchored_at(patch, spot, cell) and cell.state is not :clearing
+  prove every next: Spot {
+    if steps(spot, next) == 1 and leans_on(cell, patch.at(next)) {
+      patch.is_shoal(cell.nearest) and steps(spot, cell.nearest) <= cell.distance
+    }
+  } by {
+    if patch.at(next) is some(held) {
+      prove held.distance + 1 == cell.distance
+      a_neighbor_is_out_of_reach(patch, spot, next, cell.distance)
+      the_named_shoal_is_there(patch, next, held)
+    }
+  }
+}
+
+proof fn a_neighbor_is_out_of_reach(patch: Patch, spot: Spot, neighbor: Spot, distance: Int) {
+  require steps(spot, neighbor) == 1, distance > 0, is_out_of_reach(patch, spot, distance)
+  claim is_out_of_reach(patch, neighbor, distance - 1)
+}
