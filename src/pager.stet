@@ -1,0 +1,182 @@
+// Numbered pages in a file, with a cache and atomic commits.
+//
+// A folder has two files. `tiles` is a row of slots, each of which holds a page. `manifest` says
+// which slot has each page, and holds the caller's *root*, which is whatever else it wants saved.
+//
+// A page that has changed goes to a slot that the manifest doesn't name, and a commit replaces the
+// manifest. So a crash leaves the last commit untouched, and there's nothing to recover.
+import bytes { Bytes }
+import crc
+import io
+import lru
+
+// Slots start at multiples of this, so that a torn write can't reach the slot next to it.
+const disk_block_size = 4096
+const magic = "shoal chart\n"
+
+pub type PageSize = Int where 1 <= it <= 1 << 24
+pub type CachePages = Int where it >= 1
+type Slot = Int where 0 <= it < 1 << 32
+
+pub type Damaged = manifest | page(Int)
+
+pub Damaged is Shown {
+  fn text(self) -> LogLine {
+    match self {
+      :manifest => "the chart's manifest is damaged"
+      :page(number) => "tile {number} of the chart is damaged"
+    }
+  }
+}
+
+data Stored { slot: Slot, checksum: u32 }
+data Manifest { page_size: PageSize, pages: Map<Int, Stored>, root: List<u8> }
+Manifest is Bytes { is_saved = true }
+
+fn Manifest.sealed(self) -> List<u8> {
+  var sealed = concat([magic, bytes.encode(self)])
+  sealed.put_le32(crc.crc32c(0, sealed))
+  sealed
+}
+
+fn Manifest.unseal(sealed: [u8]) -> Manifest? {
+  checksum = try sealed.le32(sealed.size - 4)
+  body = sealed[..sealed.size - 4]
+  if crc.crc32c(0, body) != checksum { return none }
+  bytes.try_decode<Manifest>(try body.strip_prefix(magic))
+}
+
+fn Manifest.load(folder: Path) -> Manifest {
+  Manifest.unseal(io.read("{folder}/manifest")) else fail Damaged.manifest
+}
+
+data Page { contents: List<u8>, is_dirty: Bool }
+
+// Once a call has failed, drop the Pager. The files still hold a whole commit.
+pub type Pager {
+  folder: Path,
+  file: io.File,
+  manifest: Manifest,
+  cache: lru.Lru<Int, Page>,
+  cache_pages: CachePages,
+  // Pages that have been given a new slot since the last commit, and can be written there again.
+  moved: Set<Int> = Set(),
+  // The slots that those pages left, which the last commit still needs.
+  left_behind: List<Slot> = [],
+  free: List<Slot> = [],
+  slot_count: Size = 0,
+}
+
+// Fails with `exists` rather than write over either file.
+pub fn create(folder: Path, page_size: PageSize, root: [u8]) {
+  io.make_folders(folder)
+  file = io.open_to_write("{folder}/tiles")
+
+  // An empty one is what an interrupted `create` leaves.
+  if file.size() > 0 { fail file.error(:exists) }
+  io.save_new("{folder}/manifest", Manifest { page_size, pages: Map(), root: copy root }.sealed())
+}
+
+pub fn Pager.open(folder: Path, cache_pages: CachePages) -> Pager {
+  // A run that was killed may have replaced the manifest without making that durable. A power cut
+  // could then bring back the older one, whose slots this run is about to reuse.
+  io.sync(folder)
+
+  var pager = Pager {
+    folder,
+    manifest: Manifest.load(folder),
+    file: io.open_to_write("{folder}/tiles", create: false),
+    cache: lru.Lru.new(cache_pages, 0),
+    cache_pages,
+  }
+
+  pager.find_unused_slots()
+  pager
+}
+
+pub fn Pager.root(self) -> [u8] { @manifest.root }
+pub fn Pager.page_size(self) -> PageSize { @manifest.page_size }
+
+// A page that was never written is all zeros.
+pub fn Pager.read_page<T: Owned, E>(edit self, number: Int, look: fn([u8]) -> T fails E) -> T {
+  index = @cached(number)
+  look(@cache.value(index).contents)
+}
+
+pub fn Pager.edit_page(edit self, number: Int, change: fn(edit [u8])) {
+  index = @cached(number)
+  edit page = @cache.value(index)
+  page.is_dirty = true
+  change(edit page.contents)
+}
+
+// Makes every edit so far durable, together with a new root.
+pub fn Pager.commit(edit self, take root: List<u8>) {
+  claim before io.save(_, _) { io.File.sync returned _ }
+
+  for _ in 0..@cache.size() {
+    (number, page) = @cache.pop_oldest() else panic("the cache has as many pages as it says")
+    if page.is_dirty { @write(number, page.contents) }
+    _ = @cache.put(number, Page { ..page, is_dirty: false }, 0)
+  }
+
+  @file.sync()
+  @manifest.root = root
+  io.save("{@folder}/manifest", @manifest.sealed())
+
+  @moved.clear()
+  @free.append(replace(edit @left_behind, []))
+}
+
+fn Pager.slot_size(self) -> Int { @page_size().round_up(disk_block_size) }
+
+fn Pager.find_unused_slots(edit self) {
+  @slot_count = @file.size().ceil_div(@slot_size())
+  var is_used = List.filled(@slot_count, false)
+  for number, stored in @manifest.pages {
+    if stored.slot >= @slot_count { fail Damaged.page(number) }
+    is_used[stored.slot] = true
+  }
+
+  for slot in reverse 0..@slot_count {
+    if not is_used[slot] { @free.push(slot) }
+  }
+}
+
+// Brings a page into the cache, and returns its index there.
+fn Pager.cached(edit self, number: Int) -> Int {
+  if @cache.find_index(number) is some(index) { return index }
+
+  if @cache.size() == @cache_pages and @cache.pop_oldest() is some((oldest, page)) {
+    if page.is_dirty { @write(oldest, page.contents) }
+  }
+
+  _ = @cache.put(number, Page { contents: @read(number), is_dirty: false }, 0)
+  @cache.find_index(number) else panic("the page was just cached")
+}
+
+fn Pager.read(self, number: Int) -> List<u8> {
+  stored = @manifest.pages.get(number) else return List.filled(@page_size(), u8(0))
+  found = @file.read_exact(stored.slot * @slot_size(), @page_size())
+  contents = found else fail Damaged.page(number)
+  if crc.crc32c(0, contents) != stored.checksum { fail Damaged.page(number) }
+  contents
+}
+
+fn Pager.write(edit self, number: Int, contents: [u8]) {
+  slot = @slot_to_write(number)
+  @file.write_at(slot * @slot_size(), contents)
+  @manifest.pages[number] = Stored { slot, checksum: crc.crc32c(0, contents) }
+}
+
+fn Pager.slot_to_write(edit self, number: Int) -> Slot {
+  if @manifest.pages.get(number) is some(stored) {
+    if @moved.has(number) { return stored.slot }
+    @left_behind.push(stored.slot)
+  }
+
+  _ = @moved.add(number)
+  if @free.pop() is some(slot) { return slot }
+  @slot_count += 1
+  @slot_count - 1
+}

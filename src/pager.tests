@@ -1,0 +1,98 @@
+import system { FakeDisk }
+
+with Fs, Disk, FileInfo, FileControl = FakeDisk.new()
+
+type PageNumber = Int where 0 <= it < 4
+type SmallCache = Int where 1 <= it <= 5
+type Action = fill(PageNumber, u8) | commit(u8) | abandon
+
+fn Pager.fill(edit self, number: Int, byte: u8) {
+  @edit_page(number, (edit contents) => contents.fill(byte))
+}
+
+// The byte that fills each of the four pages.
+fn Pager.fillings(edit self) -> List<u8> {
+  List.filled_by(4, number => {
+    contents = @read_page(number, page => copy page)
+    expect contents.size == 8 and contents.all(byte => byte == contents[0])
+    contents[0]
+  })
+}
+
+fn saved_fillings() -> List<u8> {
+  var pager = Pager.open("c", 2)
+  pager.fillings()
+}
+
+// Makes a folder whose four pages and root all hold 1.
+fn create_ones() {
+  create("c", 8, [0])
+  var pager = Pager.open("c", 2)
+  for number in 0..4 { pager.fill(number, 1) }
+  pager.commit([1])
+}
+
+test "a pager keeps what was committed, and nothing else" (
+  actions: List<Action>,
+  cache_pages: SmallCache,
+) {
+  create("c", 8, [0])
+  var pager = Pager.open("c", cache_pages)
+  var current = List.filled(4, u8(0)), committed = List.filled(4, u8(0)), root: u8 = 0
+  for action in actions {
+    match action {
+      :fill(number, byte) => {
+        pager.fill(number, byte)
+        current[number] = byte
+      }
+      :commit(byte) => {
+        pager.commit([byte])
+        (committed, root) = (current, byte)
+      }
+      :abandon => {
+        _ = take pager
+        pager = Pager.open("c", cache_pages)
+        current = committed
+        expect pager.root() == [root] and pager.fillings() == committed
+      }
+    }
+  }
+
+  expect pager.fillings() == current
+
+  // Slots are reused, so no page ever needs more than two.
+  expect io.read("c/tiles").size <= 8 * disk_block_size
+}
+
+test "a power cut leaves one whole commit, and no older than the last that returned" {
+  create_ones()
+  Disk.power_loss_after = each(0..30)
+  var acknowledged: u8 = 1
+  {
+    var pager = Pager.open("c", 2)
+    for version in u8(2)..=3 {
+      for number in 0..4 { pager.fill(number, version) }
+      pager.commit([version])
+      acknowledged = version
+    }
+  } catch io.Error(_) {}
+
+  Disk.restart(each(0..10))
+  var pager = Pager.open("c", 2)
+  version = pager.root()[0]
+  expect acknowledged <= version <= acknowledged + 1
+  expect pager.fillings() == List.filled(4, version)
+}
+
+test "a changed byte or a short file is reported" {
+  create_ones()
+  name = each("c/manifest", "c/tiles")
+  at = each(0..8)
+  if each(true, false) { Fs.files[name][at] ^= 0x10 } else { Fs.files[name].truncate(at) }
+  expect saved_fillings() fails Damaged(_)
+}
+
+test "create writes over neither file" {
+  Fs.files[each("c/manifest", "c/tiles")] = [7]
+  expect create("c", 8, []) fails io.Error { reason: :exists, .. }
+}
