@@ -5,6 +5,10 @@
 //
 // A page that has changed goes to a slot that the manifest doesn't name, and a commit replaces the
 // manifest. So a crash leaves the last commit untouched, and there's nothing to recover.
+//
+// Writers take turns, by a lock on the folder. A reader keeps the commit that it opened, and holds
+// a shared lock on `tiles`, which only stops writers from reusing slots. Neither waits for the
+// other.
 import bytes { Bytes }
 import crc
 import io
@@ -56,6 +60,7 @@ data Page { contents: List<u8>, is_dirty: Bool }
 pub type Pager {
   folder: Path,
   file: io.File,
+  writer_lock: io.Lock?,
   manifest: Manifest,
   cache: lru.Lru<Int, Page>,
   cache_pages: CachePages,
@@ -63,6 +68,8 @@ pub type Pager {
   moved: Set<Int> = Set(),
   // The slots that those pages left, which the last commit still needs.
   left_behind: List<Slot> = [],
+  // Slots that the last commit doesn't need, but that a reader of an older one may.
+  retired: List<Slot> = [],
   free: List<Slot> = [],
   slot_count: Size = 0,
 }
@@ -77,20 +84,40 @@ pub fn create(folder: Path, page_size: PageSize, root: [u8]) {
   io.save_new("{folder}/manifest", Manifest { page_size, pages: Map(), root: copy root }.sealed())
 }
 
-pub fn Pager.open(folder: Path, cache_pages: CachePages) -> Pager {
+pub fn Pager.open_to_read(folder: Path, cache_pages: CachePages) -> Pager {
+  // The lock has to come before the manifest is read.
+  file = io.open("{folder}/tiles")
+  file.lock(shared: true)
+  manifest = Manifest.load(folder)
+  Pager {
+    folder,
+    file,
+    writer_lock: none,
+    manifest,
+    cache: lru.Lru.new(cache_pages, 0),
+    cache_pages,
+  }
+}
+
+// Waits for any other writer to finish.
+pub fn Pager.open_to_write(folder: Path, cache_pages: CachePages) -> Pager {
+  writer_lock = io.lock("{folder}/")
+
   // A run that was killed may have replaced the manifest without making that durable. A power cut
   // could then bring back the older one, whose slots this run is about to reuse.
   io.sync(folder)
 
   var pager = Pager {
     folder,
+    writer_lock,
     manifest: Manifest.load(folder),
     file: io.open_to_write("{folder}/tiles", create: false),
     cache: lru.Lru.new(cache_pages, 0),
     cache_pages,
   }
 
-  pager.find_unused_slots()
+  pager.retire_unused_slots()
+  pager.free_retired_slots()
   pager
 }
 
@@ -104,6 +131,8 @@ pub fn Pager.read_page<T: Owned, E>(edit self, number: Int, look: fn([u8]) -> T 
 }
 
 pub fn Pager.edit_page(edit self, number: Int, change: fn(edit [u8])) {
+  require @writer_lock is not none
+
   index = @cached(number)
   edit page = @cache.value(index)
   page.is_dirty = true
@@ -112,6 +141,7 @@ pub fn Pager.edit_page(edit self, number: Int, change: fn(edit [u8])) {
 
 // Makes every edit so far durable, together with a new root.
 pub fn Pager.commit(edit self, take root: List<u8>) {
+  require @writer_lock is not none
   claim before io.save(_, _) { io.File.sync returned _ }
 
   for _ in 0..@cache.size() {
@@ -125,12 +155,13 @@ pub fn Pager.commit(edit self, take root: List<u8>) {
   io.save("{@folder}/manifest", @manifest.sealed())
 
   @moved.clear()
-  @free.append(replace(edit @left_behind, []))
+  @retired.append(replace(edit @left_behind, []))
+  @free_retired_slots()
 }
 
 fn Pager.slot_size(self) -> Int { @page_size().round_up(disk_block_size) }
 
-fn Pager.find_unused_slots(edit self) {
+fn Pager.retire_unused_slots(edit self) {
   @slot_count = @file.size().ceil_div(@slot_size())
   var is_used = List.filled(@slot_count, false)
   for number, stored in @manifest.pages {
@@ -139,8 +170,15 @@ fn Pager.find_unused_slots(edit self) {
   }
 
   for slot in reverse 0..@slot_count {
-    if not is_used[slot] { @free.push(slot) }
+    if not is_used[slot] { @retired.push(slot) }
   }
+}
+
+// If there's no reader now, then every later one will see the last commit or a newer one.
+fn Pager.free_retired_slots(edit self) {
+  @file.lock(wait: 0s) catch io.Error { reason: :busy, .. } { return }
+  @file.unlock()
+  @free.append(replace(edit @retired, []))
 }
 
 // Brings a page into the cache, and returns its index there.

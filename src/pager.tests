@@ -1,4 +1,5 @@
 import system { FakeDisk }
+import tasks
 
 with Fs, Disk, FileInfo, FileControl = FakeDisk.new()
 
@@ -20,16 +21,20 @@ fn Pager.fillings(edit self) -> List<u8> {
 }
 
 fn saved_fillings() -> List<u8> {
-  var pager = Pager.open("c", 2)
+  var pager = Pager.open_to_read("c", 2)
   pager.fillings()
 }
 
-// Makes a folder whose four pages and root all hold 1.
+// Puts one byte in all four pages and the root.
+fn write_all(byte: u8) {
+  var pager = Pager.open_to_write("c", 2)
+  for number in 0..4 { pager.fill(number, byte) }
+  pager.commit([byte])
+}
+
 fn create_ones() {
   create("c", 8, [0])
-  var pager = Pager.open("c", 2)
-  for number in 0..4 { pager.fill(number, 1) }
-  pager.commit([1])
+  write_all(1)
 }
 
 test "a pager keeps what was committed, and nothing else" (
@@ -37,7 +42,7 @@ test "a pager keeps what was committed, and nothing else" (
   cache_pages: SmallCache,
 ) {
   create("c", 8, [0])
-  var pager = Pager.open("c", cache_pages)
+  var pager = Pager.open_to_write("c", cache_pages)
   var current = List.filled(4, u8(0)), committed = List.filled(4, u8(0)), root: u8 = 0
   for action in actions {
     match action {
@@ -51,7 +56,7 @@ test "a pager keeps what was committed, and nothing else" (
       }
       :abandon => {
         _ = take pager
-        pager = Pager.open("c", cache_pages)
+        pager = Pager.open_to_write("c", cache_pages)
         current = committed
         expect pager.root() == [root] and pager.fillings() == committed
       }
@@ -69,7 +74,7 @@ test "a power cut leaves one whole commit, and no older than the last that retur
   Disk.power_loss_after = each(0..30)
   var acknowledged: u8 = 1
   {
-    var pager = Pager.open("c", 2)
+    var pager = Pager.open_to_write("c", 2)
     for version in u8(2)..=3 {
       for number in 0..4 { pager.fill(number, version) }
       pager.commit([version])
@@ -78,10 +83,37 @@ test "a power cut leaves one whole commit, and no older than the last that retur
   } catch io.Error(_) {}
 
   Disk.restart(each(0..10))
-  var pager = Pager.open("c", 2)
+  var pager = Pager.open_to_write("c", 2)
   version = pager.root()[0]
   expect acknowledged <= version <= acknowledged + 1
   expect pager.fillings() == List.filled(4, version)
+}
+
+test "a reader keeps its commit while writers go on, and its slots are reused once it has gone" {
+  create_ones()
+  var reader = Pager.open_to_read("c", 1)
+  for version in u8(2)..=4 { write_all(version) }
+  expect reader.root() == [1] and reader.fillings() == [1, 1, 1, 1]
+  expect saved_fillings() == [4, 4, 4, 4]
+
+  _ = take reader
+  size = io.read("c/tiles").size
+  for version in u8(5)..=9 { write_all(version) }
+  expect io.read("c/tiles").size == size
+}
+
+test "writers take turns" {
+  create_ones()
+  _ = simulate(only: [], () => tasks.map_index(3, _ => {
+    var pager = Pager.open_to_write("c", 2)
+    next = pager.fillings()[0] + 1
+    _ = tasks.sleep(1ms)
+    pager.fill(0, next)
+    pager.commit([next])
+    next
+  }))
+
+  expect saved_fillings() == [4, 1, 1, 1]
 }
 
 test "a changed byte or a short file is reported" {
