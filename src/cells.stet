@@ -24,3 +24,36 @@ pub fn Cell.threatens(self, steps_away: Distance, distance: Int) -> Bool {
     :clearing => @distance + steps_away <= distance
   }
 }
+
+// A cell as the file keeps it. From the low bits up: 2 for the state, 30 for the distance, and 16
+// each for the shoal's x and y. A spot with no cell is 0, so an unwritten tile is empty.
+pub fn pack(slot: Cell?) -> u64 {
+  claim unpack(result) == slot
+
+  cell = slot else return 0
+  state: u64 = match cell.state {
+    :resting => 1
+    :spreading => 2
+    :clearing => 3
+  }
+
+  state | (u64(cell.distance) << 2) | (u64(cell.nearest.x) << 32) | (u64(cell.nearest.y) << 48)
+}
+
+pub fn unpack(word: u64) -> Cell? {
+  state: State = match word & 3 {
+    0 => return none
+    1 => :resting
+    2 => :spreading
+    else => :clearing
+  }
+
+  nearest = Spot { x: Int((word >> 32) & 0xffff), y: Int(word >> 48) }
+  Cell { nearest, distance: Int((word >> 2) & 0x3fff_ffff), state }
+}
+
+// Saved charts depend on this layout.
+expect pack(Cell { nearest: Spot { x: 3, y: 65_535 }, distance: 4, state: :spreading })
+  == 0xffff_0003_0000_0012
+
+expect unpack(0) is none

@@ -50,3 +50,19 @@ pub fn Area.neighbors(self, spot: Spot) -> [Spot?; 4] {
     if y < @bottom { Spot { x, y: y + 1 } } else { none },
   ]
 }
+
+pub fn Area.overlap(self, other: Area) -> Area? {
+  (left, right) = (max(@left, other.left), min(@right, other.right))
+  (top, bottom) = (max(@top, other.top), min(@bottom, other.bottom))
+  if left <= right and top <= bottom { Area { left, top, right, bottom } } else { none }
+}
+
+// This area with a margin around it, as far as that fits in `bounds`.
+pub fn Area.widened(self, margin: Coordinate, bounds: Area) -> Area {
+  Area {
+    left: max(@left - margin, bounds.left),
+    top: max(@top - margin, bounds.top),
+    right: min(@right + margin, bounds.right),
+    bottom: min(@bottom + margin, bounds.bottom),
+  }
+}
