@@ -20,7 +20,8 @@ pub fn Patch.at(self, spot: Spot) -> Cell? {
   if @area.has(spot) { @rows[spot.y - @area.top][spot.x - @area.left] } else { none }
 }
 
-fn Patch.set(edit self, spot: Spot, cell: Cell?) {
+// For filling a patch from the chart. Unlike the changes below, it may leave the patch unsound.
+pub fn Patch.set(edit self, spot: Spot, cell: Cell?) {
   require @area.has(spot)
   claim @area == old @area
   claim every other: Spot {

@@ -1,4 +1,4 @@
-import ./model { fresh_distance, steps_between }
+import ./model { expect_exact, steps_between }
 
 const pond = Area { left: 3, top: 2, right: 9, bottom: 6 }
 
@@ -19,16 +19,6 @@ fn settled_pond(shoals: [Spot]) -> Patch {
   for shoal in shoals { _ = patch.add_shoal(shoal) }
   _ = patch.settle()
   patch
-}
-
-fn expect_exact(patch: Patch, shoals: [Spot]) {
-  for spot in patch.area.spots() {
-    expect patch.at(spot)?.distance == fresh_distance(shoals, spot)
-    if patch.at(spot) is some(cell) {
-      expect cell.state == :resting and shoals.has(cell.nearest)
-      expect steps_between(spot, cell.nearest) == cell.distance
-    }
-  }
 }
 
 test "shoals that come and go during other waves settle exactly" (actions: List<Action>) {

@@ -1,0 +1,51 @@
+import system { FakeDisk }
+import ./model { expect_exact, steps_between }
+import ./voyages { Actions, HarborSpot, SmallTile, harbor, play, settle }
+
+with Fs, Disk, FileInfo, FileControl = FakeDisk.new()
+
+test "any history settles to a fresh calculation" (tile_side: SmallTile, actions: Actions) {
+  var (sea, shoals) = play(tile_side, actions)
+  _ = settle(edit sea)
+  expect_exact(sea.load(harbor), shoals)
+}
+
+test "a wave that crosses tiles changes only the cells that it improves or invalidates" (
+  tile_side: SmallTile,
+  actions: Actions,
+  spot: HarborSpot,
+) {
+  var (sea, shoals) = play(tile_side, actions + [:settle])
+  before = sea.load(harbor)
+  is_dredged = shoals.has(spot)
+  affected = harbor.spots().filter(other => {
+    cell = before.at(other) else return true
+    if is_dredged { cell.nearest == spot } else { steps_between(spot, other) < cell.distance }
+  })
+
+  _ = sea.apply(if is_dredged { :dredge } else { :add }, [Area.between(spot, spot)])
+  steps = settle(edit sea)
+  after = sea.load(harbor)
+  expect harbor.spots().filter(other => after.at(other) != before.at(other)) == affected
+  if not is_dredged { expect steps == affected.size }
+}
+
+test "a small wave writes only its own tile" {
+  var (sea, _) = play(4, [:add(Spot { x: 2, y: 1 }), :add(Spot { x: 0, y: 2 }), :settle, :restart])
+  earlier = Disk.write_at.calls.size
+
+  _ = sea.apply(:add, [Area.between(Spot { x: 0, y: 0 }, Spot { x: 0, y: 0 })])
+  expect settle(edit sea) == 2
+  sea.save()
+
+  // A page that's evicted and then changed again is written twice, to one slot.
+  page_writes = Disk.write_at.calls[earlier..].filter(call => call.args.data.size == 4 * 4 * 8)
+  expect Set.of(page_writes.map(call => call.args.at)).size == 1
+}
+
+test "an area that leaves the chart is refused before anything changes" {
+  var (sea, _) = play(4, [])
+  outside = Area { ..harbor, right: 11 }
+  expect sea.apply(:add, [harbor, outside]) fails OffChart { spot: Spot { x: 11, y: 6 }, .. }
+  expect sea.is_settled()
+}
