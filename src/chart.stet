@@ -85,7 +85,7 @@ fn Chart.turn_of(self, tile: Int) -> Turn? {
 }
 
 // Moves the waves on until they've settled or taken `max_steps`. Returns the number of steps.
-pub fn Chart.advance(edit self, max_steps: Size) -> Size {
+pub fn Chart.advance(edit self, max_steps: Int) -> Size {
   var queue = Heap.of(@header.backlogs.filter_map((tile, _) => @turn_of(tile)), (a, b) => a < b)
   var taken = 0
   while taken < max_steps {

@@ -6,12 +6,37 @@ pub const max_side = 65_536
 pub type Coordinate = Int where 0 <= it < max_side
 pub data Spot { x: Coordinate, y: Coordinate }
 
+pub Spot is Shown, FromText {
+  misfit = "must be X,Y, each from 0 to 65535"
+
+  fn text(self) -> Text { "{@x},{@y}" }
+
+  fn read(text: Str) -> Spot? {
+    (x, y) = text.cut(',')
+    Spot { x: try read_coordinate(x), y: try read_coordinate(try y) }
+  }
+}
+
+fn read_coordinate(digits: Str) -> Coordinate? { Coordinate.of(try digits.parse_digits(10)) }
+
 // A step goes north, south, east or west.
 pub fn Spot.steps_to(self, other: Spot) -> Int { (@x - other.x).abs() + (@y - other.y).abs() }
 
 // A rectangle of cells, which includes all four of its sides.
 pub data Area { left: Coordinate, top: Coordinate, right: Coordinate, bottom: Coordinate }
   where left <= right and top <= bottom
+
+// Written as two opposite corners, or as one spot.
+pub Area is Shown, FromText {
+  misfit = "must be X,Y or X,Y:X,Y, each from 0 to 65535"
+
+  fn text(self) -> Text { "{@left},{@top}:{@right},{@bottom}" }
+
+  fn read(text: Str) -> Area? {
+    (first, second) = text.cut(':')
+    Area.between(try Spot.read(first), try Spot.read(second else first))
+  }
+}
 
 pub fn Area.between(a: Spot, b: Spot) -> Area {
   Area { left: min(a.x, b.x), top: min(a.y, b.y), right: max(a.x, b.x), bottom: max(a.y, b.y) }

@@ -153,7 +153,7 @@ fn is_sooner(a: Waiting, b: Waiting) -> Bool { a.distance < b.distance }
 //
 // Finish all clearing before any spreading, or a dredged shoal's distances could keep running
 // ahead of the wave that clears them.
-pub fn Patch.advance(edit self, within: Area, state: State, max_steps: Size) -> Size {
+pub fn Patch.advance(edit self, within: Area, state: State, max_steps: Int) -> Size {
   claim @area == old @area and has_same_shoals(self, old self)
   claim if is_sound(old self) { is_sound(self) }
 
