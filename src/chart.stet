@@ -106,6 +106,12 @@ pub fn Chart.advance(edit self, max_steps: Int) -> Size {
   taken
 }
 
+pub fn Chart.cell_at(edit self, spot: Spot) -> Cell? {
+  @check_has(spot)
+  position = @header.tiling.position_of(spot)
+  @pager.read_page(@header.tiling.tile_at(spot), page => cell_in(page, position))
+}
+
 pub fn Chart.load(edit self, area: Area) -> Patch {
   layout = @header.tiling
   var patch = Patch.empty(area)
@@ -161,6 +167,14 @@ pub fn Chart.edges_in(edit self, tile: Int) -> List<Edge> {
   })
 
   edges
+}
+
+// The tiles that may have an edge which threatens an answer of up to `distance` in this area.
+pub fn Chart.tiles_with_edges_near(self, area: Area, distance: Int) -> List<Int> {
+  @header.backlogs.filter_map((tile, backlog) => {
+    steps_away = @header.tiling.area_of(tile).steps_to(area)
+    if backlog.least_distance + steps_away <= distance { tile } else { none }
+  })
 }
 
 fn Chart.update_backlog(edit self, tile: Int) {

@@ -91,3 +91,24 @@ pub fn Area.widened(self, margin: Coordinate, bounds: Area) -> Area {
     bottom: min(@bottom + margin, bounds.bottom),
   }
 }
+
+// The fewest steps from a spot in this area to one in the other.
+pub fn Area.steps_to(self, other: Area) -> Int {
+  claim every a: Spot, b: Spot {
+    if @has(a) and other.has(b) { result <= a.steps_to(b) }
+  }
+
+  across = max(0, max(@left - other.right, other.left - @right))
+  down = max(0, max(@top - other.bottom, other.top - @bottom))
+  across + down
+}
+
+// The smallest area that has this one and the spot.
+pub fn Area.including(self, spot: Spot) -> Area {
+  Area {
+    left: min(@left, spot.x),
+    top: min(@top, spot.y),
+    right: max(@right, spot.x),
+    bottom: max(@bottom, spot.y),
+  }
+}

@@ -2,9 +2,10 @@
 import cli
 import io
 import ./chart { Change, Chart, OffChart }
-import ./geometry { Area }
+import ./geometry { Area, Spot }
 import ./pager { CachePages, Damaged, Pager }
 import ./reports
+import ./soundings
 import ./tiling { Side, Tiling }
 
 // Keeps each cell's distance to the nearest shoal, in the folder CHART.
@@ -24,7 +25,9 @@ type Command =
   | dredge(areas: List<Area>, EditOptions)  // make each X,Y or X,Y:X,Y deep, and settle
   | settle(WorkOptions)                     // finish the waves that are under way
   | status                                  // print the chart's size, and any work that's pending
+  | at(spots: Spots)                        // print the distance and the nearest shoal of each X,Y
 
+type Spots = List<Spot> where it.size > 0
 type SaveInterval = Int where it >= 1
 
 // A kill loses less than a second of work.
@@ -103,6 +106,12 @@ fn run(folder: Path, cache: CachePages, command: Command) {
       run_waves(edit sea, options.steps, options.save_every)
     }
     :status => say(reports.status(Chart.of(Pager.open_to_read(folder, cache)).header))
+    :at(spots) => {
+      var sea = Chart.of(Pager.open_to_read(folder, cache))
+      for index, sounding in soundings.sound(edit sea, spots) {
+        say(reports.sounding(spots[index], sounding))
+      }
+    }
   }
 }
 

@@ -93,3 +93,27 @@ test "damage is reported" with scenarios {
     expect run_command("c settle") == failure(3, message)
   })
 }
+
+test "an answer is unsettled only while a wave could reach it" with scenarios {
+  with_chart(() => {
+    expect output("c at 5,1") == "5,1: distance none, settled\n"
+    _ = output("c add 0,0 --steps 0")
+    expect output("c at 0,0 5,1")
+      == "0,0: distance 0, shoal 0,0, settled\n5,1: distance unknown, unsettled\n"
+
+    _ = output("c settle")
+    _ = output("c add 68,0 --steps 0")
+    expect output("c at 34,0 35,0")
+      == "34,0: distance 34, shoal 0,0, settled\n35,0: distance 35, shoal 0,0, unsettled\n"
+
+    _ = output("c settle")
+    _ = output("c dredge 0,0 --steps 0")
+    expect output("c at 34,0 35,0")
+      == "34,0: distance 34, shoal 0,0, unsettled\n35,0: distance 33, shoal 68,0, settled\n"
+    expect output("c at 0,0") == "0,0: distance unknown, unsettled\n"
+
+    _ = output("c settle")
+    expect output("c at 0,0") == "0,0: distance 68, shoal 68,0, settled\n"
+    expect run_command("c at 1,1 0,3") == failure(2, "0,3 is off the chart, which ends at 69,2")
+  })
+}

@@ -1,5 +1,7 @@
 // What the commands print.
 import ./chart { Header }
+import ./geometry { Spot }
+import ./soundings { Sounding }
 
 pub fn pending_work(header: Header) -> Text {
   if header.backlogs.is_empty() { return "settled" }
@@ -14,4 +16,23 @@ pub fn pending_work(header: Header) -> Text {
 pub fn status(header: Header) -> Text {
   shoals = header.shoals.with_noun("shoal", "shoals")
   "{header.tiling.width} by {header.tiling.height}, {shoals}, {pending_work(header)}"
+}
+
+fn mark(is_settled: Bool) -> Str {
+  if is_settled { "settled" } else { "unsettled" }
+}
+
+// Stands in for a distance. Until the waves have settled, there may be a shoal after all.
+fn no_distance(is_settled: Bool) -> Str {
+  if is_settled { "none" } else { "unknown" }
+}
+
+pub fn sounding(spot: Spot, found: Sounding) -> Text {
+  answer = if found.nearest is some(nearest) {
+    "{nearest.distance}, shoal {nearest.shoal}"
+  } else {
+    copy no_distance(found.is_settled)
+  }
+
+  "{spot}: distance {answer}, {mark(found.is_settled)}"
 }
