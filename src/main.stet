@@ -5,6 +5,7 @@ import ./chart { Change, Chart, OffChart }
 import ./geometry { Area, Spot }
 import ./pager { CachePages, Damaged, Pager }
 import ./reports
+import ./routes
 import ./soundings
 import ./tiling { Side, Tiling }
 
@@ -20,12 +21,13 @@ Options is cli.Cli {
 }
 
 type Command =
-  | create(width: Side, height: Side)       // make a chart of open water
-  | add(areas: List<Area>, EditOptions)     // make each X,Y or X,Y:X,Y shallow, and settle
+  | create(width: Side, height: Side)  // make a chart of open water
+  | add(areas: List<Area>, EditOptions)  // make each X,Y or X,Y:X,Y shallow, and settle
   | dredge(areas: List<Area>, EditOptions)  // make each X,Y or X,Y:X,Y deep, and settle
-  | settle(WorkOptions)                     // finish the waves that are under way
-  | status                                  // print the chart's size, and any work that's pending
-  | at(spots: Spots)                        // print the distance and the nearest shoal of each X,Y
+  | settle(WorkOptions)  // finish the waves that are under way
+  | status  // print the chart's size, and any work that's pending
+  | at(spots: Spots)  // print the distance and the nearest shoal of each X,Y
+  | route(waypoints: Spots)  // print the tightest clearance on straight legs through each X,Y
 
 type Spots = List<Spot> where it.size > 0
 type SaveInterval = Int where it >= 1
@@ -106,6 +108,10 @@ fn run(folder: Path, cache: CachePages, command: Command) {
       run_waves(edit sea, options.steps, options.save_every)
     }
     :status => say(reports.status(Chart.of(Pager.open_to_read(folder, cache)).header))
+    :route(waypoints) => {
+      var sea = Chart.of(Pager.open_to_read(folder, cache))
+      say(reports.clearance(routes.clearance(edit sea, waypoints)))
+    }
     :at(spots) => {
       var sea = Chart.of(Pager.open_to_read(folder, cache))
       for index, sounding in soundings.sound(edit sea, spots) {

@@ -117,3 +117,34 @@ test "an answer is unsettled only while a wave could reach it" with scenarios {
     expect run_command("c at 1,1 0,3") == failure(2, "0,3 is off the chart, which ends at 69,2")
   })
 }
+
+test "a route is unsettled only while a wave could change its tightest spot" with scenarios {
+  with_chart(() => {
+    expect output("c route 0,2 69,2") == "clearance none, settled\n"
+    _ = output("c add 10,1 --steps 0")
+    expect output("c route 0,2 69,2") == "clearance unknown, unsettled\n"
+    _ = output("c settle")
+    expect output("c route 0,2 69,2") == "clearance 1 at 10,2, shoal 10,1, settled\n"
+
+    // This one will be 2 from the route.
+    _ = output("c add 60,0 --steps 0")
+    expect output("c route 0,2 69,2") == "clearance 1 at 10,2, shoal 10,1, settled\n"
+
+    // This one will tie, which only matters to a route that meets it first.
+    _ = output("c add 67,1 --steps 0")
+    expect output("c route 0,2 69,2") == "clearance 1 at 10,2, shoal 10,1, settled\n"
+    expect output("c route 69,2 0,2") == "clearance 1 at 10,2, shoal 10,1, unsettled\n"
+    _ = output("c settle")
+    expect output("c route 69,2 0,2") == "clearance 1 at 67,2, shoal 67,1, settled\n"
+    expect run_command("c route 0,0 99,0")
+      == failure(2, "99,0 is off the chart, which ends at 69,2")
+  })
+}
+
+test "a route can't slip between shoals that meet at a corner" with scenarios {
+  with_chart(() => {
+    _ = output("c add 1,0 0,1")
+    expect output("c route 2,2 0,0") == "clearance 0 at 0,1, shoal 0,1, settled\n"
+    expect output("c route 0,0") == "clearance 1 at 0,0, shoal 1,0, settled\n"
+  })
+}

@@ -19,3 +19,17 @@ pub fn expect_exact(patch: Patch, shoals: [Spot]) {
     }
   }
 }
+
+// Whether the line between two cells' centers touches a third cell, if only at a corner.
+pub fn leg_touches(from: Spot, to: Spot, cell: Spot) -> Bool {
+  if not (min(from.x, to.x) <= cell.x <= max(from.x, to.x)) { return false }
+  if not (min(from.y, to.y) <= cell.y <= max(from.y, to.y)) { return false }
+
+  // Which side of the line each of its corners is on, in half cells.
+  sides = [(-1, -1), (-1, 1), (1, -1), (1, 1)].map(((across, down)) => {
+    (2 * (cell.x - from.x) + across) * (to.y - from.y)
+      - (2 * (cell.y - from.y) + down) * (to.x - from.x)
+  })
+
+  sides.any(side => side <= 0) and sides.any(side => side >= 0)
+}

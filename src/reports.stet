@@ -1,6 +1,7 @@
 // What the commands print.
 import ./chart { Header }
 import ./geometry { Spot }
+import ./routes { Clearance }
 import ./soundings { Sounding }
 
 pub fn pending_work(header: Header) -> Text {
@@ -35,4 +36,14 @@ pub fn sounding(spot: Spot, found: Sounding) -> Text {
   }
 
   "{spot}: distance {answer}, {mark(found.is_settled)}"
+}
+
+pub fn clearance(found: Clearance) -> Text {
+  answer = if found.tightest is some(tightest) {
+    "{tightest.nearest.distance} at {tightest.spot}, shoal {tightest.nearest.shoal}"
+  } else {
+    copy no_distance(found.is_settled)
+  }
+
+  "clearance {answer}, {mark(found.is_settled)}"
 }
