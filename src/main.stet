@@ -28,6 +28,7 @@ type Command =
   | status  // print the chart's size, and any work that's pending
   | at(spots: Spots)  // print the distance and the nearest shoal of each X,Y
   | route(waypoints: Spots)  // print the tightest clearance on straight legs through each X,Y
+  | show(area: Area?)  // print the distances of X,Y:X,Y, or of the whole chart
 
 type Spots = List<Spot> where it.size > 0
 type SaveInterval = Int where it >= 1
@@ -98,6 +99,14 @@ fn edit_chart(
   run_waves(edit sea, options.steps, options.save_every)
 }
 
+fn show(edit sea: Chart, area: Area) {
+  sea.check_has(Spot { x: area.right, y: area.bottom })
+  for y in area.top..=area.bottom {
+    row = soundings.sound(edit sea, Area { ..area, top: y, bottom: y }.spots())
+    say(reports.map_row(sea.header, row))
+  }
+}
+
 fn run(folder: Path, cache: CachePages, command: Command) {
   match command {
     :create(width, height) => chart.create(folder, Tiling { width, height })
@@ -111,6 +120,10 @@ fn run(folder: Path, cache: CachePages, command: Command) {
     :route(waypoints) => {
       var sea = Chart.of(Pager.open_to_read(folder, cache))
       say(reports.clearance(routes.clearance(edit sea, waypoints)))
+    }
+    :show(area) => {
+      var sea = Chart.of(Pager.open_to_read(folder, cache))
+      show(edit sea, area else sea.header.tiling.bounds())
     }
     :at(spots) => {
       var sea = Chart.of(Pager.open_to_read(folder, cache))

@@ -148,3 +148,16 @@ test "a route can't slip between shoals that meet at a corner" with scenarios {
     expect output("c route 0,0") == "clearance 1 at 0,0, shoal 1,0, settled\n"
   })
 }
+
+test "show draws the distances, and marks the unsettled ones" with scenarios {
+  with_chart(() => {
+    expect output("c show 0,0:2,0") == " .  .  .\n"
+    _ = output("c add 0,0")
+    _ = output("c add 4,1 --steps 1")
+    expect output("c show 0,0:5,1") == " #  1  2  3? 1  5?\n 1  2  3? 1  #  1\n"
+    _ = output("c settle")
+    expect output("c show 0,0:5,1") == " #  1  2  2  1  2\n 1  2  2  1  #  1\n"
+    expect output("c show").lines().map(line => line.words().count()) == [70, 70, 70]
+    expect run_command("c show 0,0:0,3") == failure(2, "0,3 is off the chart, which ends at 69,2")
+  })
+}

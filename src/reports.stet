@@ -47,3 +47,21 @@ pub fn clearance(found: Clearance) -> Text {
 
   "clearance {answer}, {mark(found.is_settled)}"
 }
+
+// A shoal is #, and a cell with no distance is a dot. A ? follows each one that's unsettled.
+pub fn map_row(header: Header, row: [Sounding]) -> Text {
+  column_width = "{header.tiling.width + header.tiling.height - 2}".size
+  var line = ""
+  for found in row {
+    label = match found.nearest?.distance {
+      none => "."
+      some(0) => "#"
+      some(distance) => "{distance}"
+    }
+
+    line.add(label.pad_start(column_width))
+    line.add(if found.is_settled { " " } else { "?" })
+  }
+
+  copy line.trim_end()
+}
