@@ -3,7 +3,7 @@ import cli
 import io
 import ./chart { Change, Chart, OffChart }
 import ./geometry { Area, Spot }
-import ./pager { CachePages, Damaged, Pager }
+import ./pager { CachePages, Damaged, NoChart, Pager }
 import ./reports
 import ./routes
 import ./soundings
@@ -143,6 +143,7 @@ fn main() -> u8 {
   run(options.chart.path(), options.cache, options.command) catch failure {
     return match failure {
       io.Error(e) => io.report(1, "shoal: {e}")
+      NoChart(e) => io.report(1, "shoal: {e}")
       OffChart(e) => io.report(2, "shoal: {e}")
       BadLine(e) => io.report(2, "shoal: {e}")
       Damaged(e) => io.report(3, "shoal: {e}")

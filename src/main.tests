@@ -1,5 +1,10 @@
 // These tests run the real main on a simulated machine.
-import server/scenarios { CommandResult, read_file_bytes, run_command, write_file }
+import tasks
+import server/scenarios {
+  CommandResult, check_all_or_nothing, check_concurrent, main_host, power_loss, read_file_bytes,
+  run_command, write_file,
+}
+import ./model { fresh_distance }
 
 // Runs a test's commands on a machine that has an empty chart, c, of two tiles.
 fn with_chart(scene: fn()) {
@@ -59,8 +64,8 @@ test "a command that's refused changes nothing" with scenarios {
     expect run_command("c add --from -", input: "1,1\n2 2\n")
       == failure(2, "line 2 of --from must be X,Y or X,Y:X,Y, each from 0 to 65535")
     expect run_command("c create 5 5") == failure(1, `"c/manifest": it already exists`)
-    expect run_command("d status") == failure(1, `"d/tiles": no such file or folder`)
-    expect run_command("d add 1,1") == failure(1, `"d/": no such file or folder`)
+    expect run_command("d status") == failure(1, "there's no chart there (make one with create)")
+    expect run_command("d add 1,1") == failure(1, "there's no chart there (make one with create)")
     for arguments in [
       "c add",
       "c add 1",
@@ -159,5 +164,108 @@ test "show draws the distances, and marks the unsettled ones" with scenarios {
     expect output("c show 0,0:5,1") == " #  1  2  2  1  2\n 1  2  2  1  #  1\n"
     expect output("c show").lines().map(line => line.words().count()) == [70, 70, 70]
     expect run_command("c show 0,0:0,3") == failure(2, "0,3 is off the chart, which ends at 69,2")
+  })
+}
+
+const cove = Area { left: 0, top: 0, right: 6, bottom: 2 }
+const west = Spot { x: 0, y: 0 }
+const east = Spot { x: 6, y: 2 }
+
+// Runs a test's commands on a settled chart of three small tiles, with shoals at `west` and `east`.
+fn with_cove(scene: fn()) {
+  scenarios.run(main, autostart: false, () => {
+    main_host().run_function(() => chart.create("c", Tiling { width: 7, height: 3, tile_side: 3 }))
+    _ = output("c add {west} {east}")
+    scene()
+  })
+}
+
+// Whether each cell that `show` didn't mark is what a fresh calculation gives.
+fn agrees(shown: Str, shoals: [Spot]) -> Bool {
+  spaced = shown.replace("?", "? ")
+  labels = spaced.words().list()
+  expected = cove.spots().map(spot => match fresh_distance(shoals, spot) {
+    none => "."
+    some(0) => "#"
+    some(distance) => "{distance}"
+  })
+
+  labels.size == expected.size
+    and every index, label in labels { label.ends_with("?") or label == expected[index] }
+}
+
+fn expect_settled(shoals: [Spot]) {
+  shown = output("c show")
+  expect agrees(shown, shoals) and not shown.contains("?")
+}
+
+test "whatever fails during a wave, answers are right or marked, and it resumes" with scenarios {
+  set_time_limit(120s)
+  middle = Spot { x: 3, y: 1 }
+  is_adding = each(true, false)
+  command = if is_adding { "add {middle}" } else { "dredge {west}" }
+  changed: List<Spot> = if is_adding { [west, east, middle] } else { [east] }
+  with_cove(() => {
+    outcome = simulate(() => run_command("c {command} --cache 2 --save-every 8"))
+    was_made = not output("c status").contains(" 2 shoals")
+    expect was_made or (outcome.stdout == "" and outcome.exit_code != 0)
+    shoals: List<Spot> = if was_made { changed } else { [west, east] }
+    expect agrees(output("c show"), shoals)
+    if outcome.exit_code == 0 { expect_settled(shoals) }
+
+    _ = output("c settle")
+    power_loss()
+    expect_settled(shoals)
+  })
+}
+
+test "whatever fails, each save is made whole or not at all" with scenarios {
+  set_time_limit(120s)
+  command = each(
+    "c add 2,0:3,1 --steps 0 --cache 1",
+    "c dredge 0,0:6,2 --steps 0 --cache 1",
+    "c settle --cache 2",
+  )
+  with_cove(() => {
+    _ = output("c add 6,0 --steps 1")
+    check_all_or_nothing(command, reads: ["c status", "c show"])
+  })
+}
+
+test "whatever fails, a chart is created whole or not at all" with scenarios {
+  scenarios.run(main, autostart: false, () => check_all_or_nothing("c create 3 2", reads: [
+    "c status",
+  ]))
+}
+
+// Each of these saves once. One that saves more often lets a reader see its work in progress.
+table Concurrent | arguments: Str {
+  add            | "c add 2,0:3,1 --steps 0 --cache 1"
+  dredge         | "c dredge 0,0:3,0 --steps 0"
+  settle         | "c settle --cache 2"
+  show           | "c show --cache 1"
+}
+
+test "two commands at once act as if one ran after the other" with scenarios {
+  set_time_limit(120s)
+  (first, second) = (each(Concurrent.all), each(Concurrent.all))
+  with_cove(() => {
+    _ = output("c add 6,0 --steps 1")
+    check_concurrent(first.arguments, second.arguments, reads: ["c status", "c show"])
+  })
+}
+
+test "two writers and a reader run at once, with many saves" with scenarios {
+  set_time_limit(120s)
+  with_cove(() => {
+    commands = ["c add 3,0 --save-every 4", "c dredge {west} --save-every 4", "c show --cache 1"]
+    printed = simulate(only: [], () => tasks.map(commands, command => output(command)))
+    expect printed[0].starts_with("added 1 shoal\n") and printed[1].starts_with("dredged 1 shoal\n")
+
+    // The reader saw one moment of one of the four charts.
+    added = Spot { x: 3, y: 0 }
+    charts: [List<Spot>] = [[west, east], [west, east, added], [east], [east, added]]
+    expect charts.any(shoals => agrees(printed[2], shoals))
+    expect_settled([east, added])
   })
 }

@@ -33,6 +33,12 @@ pub Damaged is Shown {
   }
 }
 
+pub data NoChart {}
+
+pub NoChart is Shown {
+  fn text(self) -> LogLine { "there's no chart there (make one with create)" }
+}
+
 data Stored { slot: Slot, checksum: u32 }
 data Manifest { page_size: PageSize, pages: Map<Int, Stored>, root: List<u8> }
 Manifest is Bytes { is_saved = true }
@@ -51,7 +57,17 @@ fn Manifest.unseal(sealed: [u8]) -> Manifest? {
 }
 
 fn Manifest.load(folder: Path) -> Manifest {
-  Manifest.unseal(io.read("{folder}/manifest")) else fail Damaged.manifest
+  sealed = io.read("{folder}/manifest")
+
+  // A writer that was killed may have replaced the manifest without making that durable. A power
+  // cut could then take back what a reader has answered, or bring back slots that a writer has
+  // reused.
+  io.sync(folder)
+  Manifest.unseal(sealed) else fail Damaged.manifest
+}
+
+fn check_exists(folder: Path) {
+  if not io.exists("{folder}/manifest") { fail NoChart {} }
 }
 
 data Page { contents: List<u8>, is_dirty: Bool }
@@ -85,6 +101,8 @@ pub fn create(folder: Path, page_size: PageSize, root: [u8]) {
 }
 
 pub fn Pager.open_to_read(folder: Path, cache_pages: CachePages) -> Pager {
+  check_exists(folder)
+
   // The lock has to come before the manifest is read.
   file = io.open("{folder}/tiles")
   file.lock(shared: true)
@@ -101,12 +119,8 @@ pub fn Pager.open_to_read(folder: Path, cache_pages: CachePages) -> Pager {
 
 // Waits for any other writer to finish.
 pub fn Pager.open_to_write(folder: Path, cache_pages: CachePages) -> Pager {
+  check_exists(folder)
   writer_lock = io.lock("{folder}/")
-
-  // A run that was killed may have replaced the manifest without making that durable. A power cut
-  // could then bring back the older one, whose slots this run is about to reuse.
-  io.sync(folder)
-
   var pager = Pager {
     folder,
     writer_lock,
