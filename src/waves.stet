@@ -145,7 +145,21 @@ fn Patch.step(edit self, spot: Spot) {
 
 data Waiting { spot: Spot, distance: Int }
 
-fn is_sooner(a: Waiting, b: Waiting) -> Bool { a.distance < b.distance }
+// The cells that are waiting, nearest to their shoals first. Those that the steps reach come in
+// that order by themselves, so only the first ones need sorting. The order only saves repeated
+// work.
+type Queue { first: Deque<Waiting>, reached: Deque<Waiting> = Deque() }
+
+fn Queue.of(take waiting: List<Waiting>) -> Queue {
+  waiting.sort_by_int(entry => entry.distance)
+  Queue { first: Deque.of(waiting) }
+}
+
+fn Queue.pop(edit self) -> Waiting? {
+  first = @first.first() else return @reached.pop_front()
+  is_overtaken = @reached.first() is some(reached) and reached.distance < first.distance
+  if is_overtaken { @reached.pop_front() } else { @first.pop_front() }
+}
 
 // Steps the cells of `within` that are in `state`, nearest to their shoals first, until there are
 // no more or it has taken `max_steps`. Returns the number of steps. A wave that leaves `within`
@@ -157,15 +171,14 @@ pub fn Patch.advance(edit self, within: Area, state: State, max_steps: Int) -> S
   claim @area == old @area and has_same_shoals(self, old self)
   claim if is_sound(old self) { is_sound(self) }
 
-  var queue = Heap<Waiting>(), taken = 0
-  for spot in within.spots() {
-    if @at(spot) is some(cell) and cell.state == state {
-      queue.push(Waiting { spot, distance: cell.distance }, is_sooner)
-    }
-  }
+  var queue = Queue.of(within.spots().filter_map(spot => {
+    cell = try @at(spot)
+    if cell.state == state { Waiting { spot, distance: cell.distance } } else { none }
+  }))
 
+  var taken = 0
   while taken < max_steps {
-    Waiting { spot, distance } = queue.pop(is_sooner) else break
+    Waiting { spot, distance } = queue.pop() else break
 
     // A cell can be queued more than once.
     if not (@at(spot) is some(cell) and cell.state == state) { continue }
@@ -175,7 +188,7 @@ pub fn Patch.advance(edit self, within: Area, state: State, max_steps: Int) -> S
     for side in within.neighbors(spot) {
       if side is some(neighbor) and @at(neighbor) is some(next) {
         if next.state == state and next.distance > distance {
-          queue.push(Waiting { spot: neighbor, distance: next.distance }, is_sooner)
+          queue.reached.push_back(Waiting { spot: neighbor, distance: next.distance })
         }
       }
     }
