@@ -156,7 +156,10 @@ pub fn Pager.edit_page(edit self, number: Int, change: fn(edit [u8])) {
 // Makes every edit so far durable, together with a new root.
 pub fn Pager.commit(edit self, take root: List<u8>) {
   require @writer_lock is not none
+
+  // The manifest is only replaced once the pages that it names are on the disk.
   claim before io.save(_, _) { io.File.sync returned _ }
+  claim before io.File.write_at(_, _, _) { io.File.sync never called }
 
   for _ in 0..@cache.size() {
     (number, page) = @cache.pop_oldest() else panic("the cache has as many pages as it says")
