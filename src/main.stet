@@ -127,8 +127,11 @@ fn run(folder: Path, cache: CachePages, command: Command) {
     }
     :at(spots) => {
       var sea = Chart.of(Pager.open_to_read(folder, cache))
-      for index, sounding in soundings.sound(edit sea, spots) {
-        say(reports.sounding(spots[index], sounding))
+      for spot in spots { sea.check_has(spot) }
+
+      // One at a time, since spots that are far apart would share a search of all that's between.
+      for spot in spots {
+        say(reports.sounding(spot, soundings.sound(edit sea, [spot])[0]))
       }
     }
   }
