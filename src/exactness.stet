@@ -1,7 +1,7 @@
 // What a sound patch's answers are worth. Nothing here is built into the program.
 import ./cells { Cell }
 import ./geometry { Spot }
-import ./soundness { is_anchored_at, is_sound, leans_on, steps }
+import ./soundness { is_sound, leans_on, steps }
 import ./waves { Patch }
 
 // The spot holds what a fresh calculation gives: a nearest shoal and the steps to it, or nothing
@@ -68,9 +68,7 @@ pub proof fn a_shoal_is_noticed(patch: Patch, shoal: Spot, spot: Spot, distance:
       Spot { x: spot.x, y: if spot.y < shoal.y { spot.y + 1 } else { spot.y - 1 } }
     }
 
-    a_neighbor_is_out_of_reach(patch, spot, closer, distance)
     a_shoal_is_noticed(patch, shoal, closer, distance - 1)
-    prove patch.at(closer) is some(cell) and cell.state is :resting
   }
 }
 
@@ -80,21 +78,11 @@ proof fn the_named_shoal_is_there(patch: Patch, spot: Spot, cell: Cell) {
   claim patch.is_shoal(cell.nearest) and steps(spot, cell.nearest) <= cell.distance
   decreases cell.distance
 
-  prove is_anchored_at(patch, spot, cell) and cell.state is not :clearing
   prove every next: Spot {
     if steps(spot, next) == 1 and leans_on(cell, patch.at(next)) {
       patch.is_shoal(cell.nearest) and steps(spot, cell.nearest) <= cell.distance
     }
   } by {
-    if patch.at(next) is some(held) {
-      prove held.distance + 1 == cell.distance
-      a_neighbor_is_out_of_reach(patch, spot, next, cell.distance)
-      the_named_shoal_is_there(patch, next, held)
-    }
+    if patch.at(next) is some(held) { the_named_shoal_is_there(patch, next, held) }
   }
-}
-
-proof fn a_neighbor_is_out_of_reach(patch: Patch, spot: Spot, neighbor: Spot, distance: Int) {
-  require steps(spot, neighbor) == 1, distance > 0, is_out_of_reach(patch, spot, distance)
-  claim is_out_of_reach(patch, neighbor, distance - 1)
 }

@@ -75,22 +75,3 @@ pub spec fn is_cleared(before: Patch, after: Patch, gap: Spot, lost: Cell) -> Bo
     }
   }
 }
-
-pub proof fn clearing_keeps_anchors(before: Patch, after: Patch, gap: Spot, lost: Cell) {
-  require is_anchored(before), before.at(gap) == lost, lost.state is :clearing
-  require is_cleared(before, after, gap, lost)
-  claim is_anchored(after)
-
-  prove every spot: Spot, cell: Cell {
-    if spot != gap and leans_on(cell, before.at(spot)) { leans_on(cell, after.at(spot)) }
-  }
-
-  prove every spot: Spot {
-    if after.at(spot) is some(cell) { is_anchored_at(after, spot, cell) }
-  } by {
-    if before.at(spot) is some(was) {
-      prove is_anchored_at(before, spot, was)
-      prove if steps(gap, spot) != 1 { is_anchored_at(after, spot, was) }
-    }
-  }
-}

@@ -2,9 +2,7 @@
 import arrays
 import ./cells { Cell, State }
 import ./geometry { Area, Spot }
-import ./soundness {
-  clearing_keeps_anchors, has_same_shoals, is_cleared, is_sound, is_supported_in, steps,
-}
+import ./soundness { has_same_shoals, is_cleared, is_sound, is_supported_in, steps }
 
 pub type Patch { pub readonly area: Area, rows: List<List<Cell?>> }
   where rows.size == area.height() and every row in rows { row.size == area.width() }
@@ -136,10 +134,7 @@ fn Patch.step(edit self, spot: Spot) {
   match cell.state {
     :resting => {}
     :spreading => @spread(spot, cell)
-    :clearing => {
-      @clear(spot, cell)
-      proof if is_sound(old self) { clearing_keeps_anchors(old self, self, spot, cell) }
-    }
+    :clearing => @clear(spot, cell)
   }
 }
 
