@@ -13,3 +13,14 @@
 5. A kill, a power cut or a failing disk never loses a change that was reported, and never leaves half of one. The waves go on from their last save.
 6. A damaged file is reported, and never turned into an answer.
 7. Commands that run at the same time don't lose each other's changes, or see half of one.
+
+## Other rules
+- When two shoals are equally near, a cell keeps the one that it has. So the shoal that's named can depend on the chart's history, but the distance can't.
+- Of several equally tight cells on a route, the first is reported. A route of one waypoint is that cell.
+- On a settled chart with no shoals, the distance is `none`. While any work is pending, a cell that has no distance is `unknown` and unsettled.
+- An unsettled number is only what the cells hold so far. The final one may be larger or smaller.
+- Adding a shoal that's there, or dredging deep water, isn't an error, and isn't counted.
+- One command's areas are changed together or not at all. The change is saved before `added` or `dredged` is printed, so it stands even if the waves are then killed or fail.
+- Queries never move the waves on. `add`, `dredge` and `settle` all resume whatever is pending.
+- A query answers from the last save before it began. While it runs, writers can't reuse space, so `tiles` may grow. That file never shrinks, but its space is reused.
+- A damaged chart isn't repaired. Commands that don't need the damaged tile still work, unless `tiles` was cut short, which stops every writer.
