@@ -1,5 +1,4 @@
 // The rules of the waves, on a rectangle of cells in memory.
-import arrays
 import ./cells { Cell, State }
 import ./geometry { Area, Spot }
 import ./soundness { has_same_shoals, is_cleared, is_sound, is_supported_in, steps }
@@ -117,7 +116,11 @@ fn Patch.clear(edit self, spot: Spot, cell: Cell) {
   claim @area == old @area and is_cleared(old self, self, spot, cell)
 
   sides = @area.neighbors(spot)
-  outcomes = arrays.map(sides, side => @after_loss(try side, cell.distance))
+  var outcomes: [Cell?; 4] = [none; 4]
+  for index, side in sides {
+    if side is some(neighbor) { outcomes[index] = @after_loss(neighbor, cell.distance) }
+  }
+
   for index, side in sides {
     if side is some(neighbor) { @set(neighbor, outcomes[index]) }
   }
