@@ -1,5 +1,5 @@
 // Generated histories of a small chart, for the tests of the modules that use one.
-import ./chart { Chart }
+import ./chart { Backlog, Chart }
 import ./geometry { Area, Spot }
 import ./pager { Pager }
 import ./tiling { Tiling }
@@ -53,18 +53,42 @@ pub fn play(tile_side: SmallTile, actions: [Action]) -> (Chart, List<Spot>) {
     }
 
     expect sea.header.shoals == shoals.size
+    expect_backlogs(edit sea)
   }
 
   (sea, shoals)
 }
 
-fn add(edit sea: Chart, edit shoals: List<Spot>, area: Area) {
+pub fn add(edit sea: Chart, edit shoals: List<Spot>, area: Area) {
   fresh = area.spots().filter(spot => not shoals.has(spot))
   expect sea.apply(:add, [area, area]) == fresh.size
   shoals.append(fresh)
 }
 
-fn dredge(edit sea: Chart, edit shoals: List<Spot>, area: Area) {
+pub fn dredge(edit sea: Chart, edit shoals: List<Spot>, area: Area) {
   expect sea.apply(:dredge, [area]) == shoals.count(spot => area.has(spot))
   shoals.retain(spot => not area.has(spot))
+}
+
+// The header has to sum up the edge cells of each tile, and list no other tiles.
+pub fn expect_backlogs(edit sea: Chart) {
+  Tiling { width, tile_side, .. } = sea.header.tiling
+  whole = sea.load(sea.header.tiling.bounds())
+  var expected = Map<Int, Backlog>()
+  for spot in whole.area.spots() {
+    cell = whole.at(spot) else continue
+    if cell.state is :resting { continue }
+
+    tile = spot.y / tile_side * width.ceil_div(tile_side) + spot.x / tile_side
+    edit backlog = expected.get_or_insert(tile, Backlog {
+      clearing: 0,
+      spreading: 0,
+      least_distance: cell.distance,
+    })
+
+    if cell.state is :clearing { backlog.clearing += 1 } else { backlog.spreading += 1 }
+    backlog.least_distance = min(backlog.least_distance, cell.distance)
+  }
+
+  expect sea.header.backlogs == expected
 }
