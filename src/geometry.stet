@@ -51,9 +51,19 @@ pub fn Area.has(self, spot: Spot) -> Bool {
 
 // Row by row, from the northwest.
 pub fn Area.spots(self) -> List<Spot> {
+  claim every spot: Spot { result.has(spot) == @has(spot) }
+
   var spots = List<Spot>()
   for y in @top..=@bottom {
-    for x in @left..=@right { spots.push(Spot { x, y }) }
+    invariant every spot: Spot { spots.has(spot) == (@has(spot) and spot.y < y) }
+
+    for x in @left..=@right {
+      invariant every spot: Spot {
+        spots.has(spot) == (@has(spot) and (spot.y, spot.x) < (y, x))
+      }
+
+      spots.push(Spot { x, y })
+    }
   }
 
   spots

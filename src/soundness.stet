@@ -56,22 +56,3 @@ pub spec fn is_supported_in(patch: Patch, spot: Spot, cell: Cell) -> Bool {
       and held.distance + 1 == cell.distance
   }
 }
-
-// What emptying the cell `lost` at `gap` does to a patch.
-pub spec fn is_cleared(before: Patch, after: Patch, gap: Spot, lost: Cell) -> Bool {
-  after.at(gap) is none and every spot: Spot {
-    if steps(gap, spot) == 1 and before.at(spot) is some(was) {
-      after.at(spot) is some(now)
-        and now.nearest == was.nearest
-        and now.distance == was.distance
-        and now.state is not :resting
-        and (was.state is not :clearing or now.state is :clearing)
-        and (was.distance > 0 or now.is_shoal() == was.is_shoal())
-        and (now.state is :clearing
-          or was.distance <= lost.distance
-          or is_supported_in(before, spot, was))
-    } else {
-      spot == gap or after.at(spot) == before.at(spot)
-    }
-  }
-}

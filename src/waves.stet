@@ -1,7 +1,8 @@
 // The rules of the waves, on a rectangle of cells in memory.
 import ./cells { Cell, State }
 import ./geometry { Area, Spot }
-import ./soundness { has_same_shoals, is_cleared, is_sound, is_supported_in, steps }
+import ./soundness { has_same_shoals, is_sound, is_supported_in }
+import ./stepping { is_cleared, is_spread, is_step, leads_to }
 
 pub type Patch { pub readonly area: Area, rows: List<List<Cell?>> }
   where rows.size == area.height() and every row in rows { row.size == area.width() }
@@ -63,16 +64,7 @@ pub fn Patch.dredge(edit self, spot: Spot) -> Bool {
 // Offers a cell's shoal to its neighbors. The wave stops at those that it wouldn't bring closer.
 fn Patch.spread(edit self, spot: Spot, cell: Cell) {
   proved require @at(spot) == cell and cell.state is :spreading
-  claim @area == old @area and @at(spot) == Cell { ..cell, state: :resting }
-  claim every other: Spot {
-    if other != spot {
-      was = (old self).at(other)
-      is_improved = steps(spot, other) == 1
-        and @area.has(other)
-        and not (was is some(held) and held.distance <= cell.distance + 1)
-      @at(other) == if is_improved { Cell { ..cell, distance: cell.distance + 1 } } else { was }
-    }
-  }
+  claim @area == old @area and is_spread(old self, self, spot, cell)
 
   offer = Cell { ..cell, distance: cell.distance + 1 }
   for side in @area.neighbors(spot) {
@@ -87,7 +79,7 @@ fn Patch.spread(edit self, spot: Spot, cell: Cell) {
 // Whether a neighbor still leads from this cell to its shoal.
 fn Patch.is_supported(self, spot: Spot, cell: Cell) -> Bool {
   proved require @area.has(spot)
-  claim if result { is_supported_in(self, spot, cell) }
+  claim result == is_supported_in(self, spot, cell)
 
   @area.neighbors(spot).any(side => {
     side is some(neighbor)
@@ -130,8 +122,8 @@ fn Patch.clear(edit self, spot: Spot, cell: Cell) {
 
 // Moves a wave's edge past one cell.
 fn Patch.step(edit self, spot: Spot) {
-  claim @area == old @area and has_same_shoals(self, old self)
-  claim if is_sound(old self) { is_sound(self) }
+  proved require @at(spot) is some(edge) and edge.state is not :resting
+  claim is_step(old self, self, spot)
 
   cell = @at(spot) else return
   match cell.state {
@@ -166,8 +158,10 @@ fn Queue.pop(edit self) -> Waiting? {
 // Finish all clearing before any spreading, or a dredged shoal's distances could keep running
 // ahead of the wave that clears them.
 pub fn Patch.advance(edit self, within: Area, state: State, max_steps: Int) -> Size {
+  proved require state is not :resting
   claim @area == old @area and has_same_shoals(self, old self)
   claim if is_sound(old self) { is_sound(self) }
+  claim leads_to(old self, self, within, result) and result <= max(max_steps, 0)
 
   var queue = Queue.of(within.spots().filter_map(spot => {
     cell = try @at(spot)
@@ -176,11 +170,17 @@ pub fn Patch.advance(edit self, within: Area, state: State, max_steps: Int) -> S
 
   var taken = 0
   while taken < max_steps {
+    invariant leads_to(old self, self, within, taken)
+    invariant every entry in queue.first.items() { within.has(entry.spot) }
+    invariant every entry in queue.reached.items() { within.has(entry.spot) }
+
     Waiting { spot, distance } = queue.pop() else break
 
     // A cell can be queued more than once.
     if not (@at(spot) is some(cell) and cell.state == state) { continue }
+    spec before = self
     @step(spot)
+    proof stepping.one_more_step(old self, before, self, within, taken, spot)
     taken += 1
 
     for side in within.neighbors(spot) {
@@ -192,5 +192,6 @@ pub fn Patch.advance(edit self, within: Area, state: State, max_steps: Int) -> S
     }
   }
 
+  proof stepping.steps_keep_soundness(old self, self, within, taken)
   taken
 }
