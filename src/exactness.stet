@@ -21,12 +21,22 @@ pub spec fn is_out_of_reach(patch: Patch, spot: Spot, distance: Int) -> Bool {
   }
 }
 
-pub proof fn a_settled_patch_is_exact(patch: Patch, spot: Spot) {
-  require is_sound(patch), patch.area.has(spot)
-  require every other: Spot {
-    if patch.at(other) is some(cell) { cell.state is :resting }
+pub spec fn is_settled(patch: Patch) -> Bool {
+  every spot: Spot {
+    if patch.at(spot) is some(cell) { cell.state is :resting }
   }
+}
 
+// A query of this spot would answer with the same shoal and distance as `cell` has.
+pub spec fn gives(patch: Patch, spot: Spot, cell: Cell) -> Bool {
+  patch.at(spot) is some(held)
+    and held.state is not :clearing
+    and held.nearest == cell.nearest
+    and held.distance == cell.distance
+}
+
+pub proof fn a_settled_patch_is_exact(patch: Patch, spot: Spot) {
+  require is_sound(patch), patch.area.has(spot), is_settled(patch)
   claim is_exact(patch, spot)
 
   if patch.at(spot) is some(cell) {

@@ -2,6 +2,7 @@
 import ./cells { Cell, State }
 import ./geometry { Area, Spot }
 import ./soundness { has_same_shoals, is_sound, is_supported_in }
+import ./sparing
 import ./stepping { is_cleared, is_spread, is_step, leads_to }
 
 pub type Patch { pub readonly area: Area, rows: List<List<Cell?>> }
@@ -54,6 +55,7 @@ pub fn Patch.dredge(edit self, spot: Spot) -> Bool {
     @is_shoal(other) == (other != spot and (old self).is_shoal(other))
   }
 
+  claim sparing.is_dredged(old self, self)
   claim if is_sound(old self) { is_sound(self) }
 
   if not @is_shoal(spot) { return false }
