@@ -1,7 +1,8 @@
 // What a sound patch's answers are worth. Nothing here is built into the program.
 import ./cells { Cell }
-import ./geometry { Spot }
+import ./geometry { Area, Spot }
 import ./soundness { is_sound, leans_on, steps }
+import ./stepping { is_step, leads_to, steps_keep_soundness }
 import ./waves { Patch }
 
 // The spot holds what a fresh calculation gives: a nearest shoal and the steps to it, or nothing
@@ -69,16 +70,25 @@ pub proof fn a_shoal_is_noticed(patch: Patch, shoal: Spot, spot: Spot, distance:
   require is_sound(patch), patch.is_shoal(shoal), patch.area.has(spot)
   require steps(shoal, spot) < distance, is_out_of_reach(patch, spot, distance)
   claim patch.at(spot) is some(cell) and cell.distance <= steps(shoal, spot)
-  decreases steps(shoal, spot)
 
-  if spot != shoal {
-    closer = if spot.x != shoal.x {
-      Spot { x: if spot.x < shoal.x { spot.x + 1 } else { spot.x - 1 }, y: spot.y }
+  if patch.at(shoal) is some(source) { a_cell_is_noticed(patch, shoal, source, spot, distance) }
+}
+
+// The same goes for the distance that any other cell could pass on.
+proof fn a_cell_is_noticed(patch: Patch, from: Spot, source: Cell, spot: Spot, distance: Int) {
+  require is_sound(patch), patch.at(from) == source, patch.area.has(spot)
+  require source.distance + steps(from, spot) < distance, is_out_of_reach(patch, spot, distance)
+  claim patch.at(spot) is some(cell) and cell.distance <= source.distance + steps(from, spot)
+  decreases steps(from, spot)
+
+  if spot != from {
+    closer = if spot.x != from.x {
+      Spot { x: if spot.x < from.x { spot.x + 1 } else { spot.x - 1 }, y: spot.y }
     } else {
-      Spot { x: spot.x, y: if spot.y < shoal.y { spot.y + 1 } else { spot.y - 1 } }
+      Spot { x: spot.x, y: if spot.y < from.y { spot.y + 1 } else { spot.y - 1 } }
     }
 
-    a_shoal_is_noticed(patch, shoal, closer, distance - 1)
+    a_cell_is_noticed(patch, from, source, closer, distance - 1)
   }
 }
 
@@ -94,5 +104,46 @@ proof fn the_named_shoal_is_there(patch: Patch, spot: Spot, cell: Cell) {
     }
   } by {
     if patch.at(next) is some(held) { the_named_shoal_is_there(patch, next, held) }
+  }
+}
+
+// However the pending work goes on, the answer keeps its shoal and distance, and stays
+// unthreatened.
+pub proof fn an_unthreatened_answer_lasts(
+  patch: Patch,
+  later: Patch,
+  within: Area,
+  count: Int,
+  spot: Spot,
+  cell: Cell,
+) {
+  require is_sound(patch), patch.at(spot) == cell, is_out_of_reach(patch, spot, cell.distance)
+  require leads_to(patch, later, within, count)
+  claim gives(later, spot, cell) and is_out_of_reach(later, spot, cell.distance)
+  decreases count
+
+  prove every before: Patch, edge: Spot {
+    if count > 0 and is_step(before, later, edge) and leads_to(patch, before, within, count - 1) {
+      gives(later, spot, cell) and is_out_of_reach(later, spot, cell.distance)
+    }
+  } by {
+    an_unthreatened_answer_lasts(patch, before, within, count - 1, spot, cell)
+    steps_keep_soundness(patch, before, within, count - 1)
+    a_step_keeps_an_answer(before, later, edge, spot, cell)
+  }
+}
+
+proof fn a_step_keeps_an_answer(before: Patch, after: Patch, edge: Spot, spot: Spot, cell: Cell) {
+  require is_sound(before), is_step(before, after, edge)
+  require gives(before, spot, cell), is_out_of_reach(before, spot, cell.distance)
+  claim gives(after, spot, cell) and is_out_of_reach(after, spot, cell.distance)
+
+  // A clearing step sets resting cells spreading again, but none of them could improve this one.
+  prove every from: Spot {
+    if before.at(from) is some(source) { source.distance + steps(from, spot) >= cell.distance }
+  } by {
+    if before.at(from) is some(source) and source.distance + steps(from, spot) < cell.distance {
+      a_cell_is_noticed(before, from, source, spot, cell.distance)
+    }
   }
 }
