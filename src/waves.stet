@@ -2,6 +2,7 @@
 import ./cells { Cell, State }
 import ./geometry { Area, Spot }
 import ./soundness { has_same_shoals, is_sound, is_supported_in }
+import ./locality { has_margin, is_piece_of, with_piece }
 import ./sparing
 import ./stepping { is_cleared, is_spread, is_step, leads_to }
 
@@ -17,6 +18,34 @@ pub fn Patch.empty(area: Area) -> Patch {
 
 pub fn Patch.at(self, spot: Spot) -> Cell? {
   if @area.has(spot) { @rows[spot.y - @area.top][spot.x - @area.left] } else { none }
+}
+
+// A patch for proofs, which may be as large as the whole chart.
+pub spec fn Patch.of(area: Area, cell_at: fn(Spot) -> Cell?) -> Patch {
+  opaque
+
+  claim result.area == area
+  claim every spot: Spot {
+    result.at(spot) == if area.has(spot) { cell_at(spot) } else { none }
+  }
+
+  rows = range_list(area.top, area.bottom + 1).map(y => {
+    range_list(area.left, area.right + 1).map(x => cell_at(Spot { x, y }))
+  })
+
+  Patch { area, rows }
+}
+
+pub proof fn same_cells_make_the_same_patch(a: Patch, b: Patch) {
+  require a.area == b.area, every spot: Spot { a.at(spot) == b.at(spot) }
+  claim a == b
+
+  prove every row in 0..a.rows.size { a.rows[row] == b.rows[row] } by {
+    prove every column in 0..a.area.width() { a.rows[row][column] == b.rows[row][column] } by {
+      spot = Spot { x: a.area.left + column, y: a.area.top + row }
+      prove a.at(spot) == b.at(spot)
+    }
+  }
 }
 
 // For filling a patch from the chart. Unlike the changes below, it may leave the patch unsound.
@@ -164,6 +193,15 @@ pub fn Patch.advance(edit self, within: Area, state: State, max_steps: Int) -> S
   claim @area == old @area and has_same_shoals(self, old self)
   claim if is_sound(old self) { is_sound(self) }
   claim leads_to(old self, self, within, result) and result <= max(max_steps, 0)
+
+  // On a piece with a margin of two cells, these are steps of the whole chart.
+  claim every whole: Patch {
+    if is_piece_of(old self, whole) and has_margin(@area, within, whole.area) {
+      leads_to(whole, with_piece(whole, self), whole.area, result)
+    }
+  } by {
+    locality.steps_of_a_piece_step_the_whole(whole, old self, self, within, result)
+  }
 
   var queue = Queue.of(within.spots().filter_map(spot => {
     cell = try @at(spot)
