@@ -25,7 +25,14 @@ pub fn Tiling.tile_at(self, spot: Spot) -> Int {
   spot.y / @tile_side * @columns() + spot.x / @tile_side
 }
 
+// Whether this is one of the chart's spots, and in that tile.
+pub spec fn Tiling.is_in(self, spot: Spot, tile: Int) -> Bool {
+  @bounds().has(spot) and @tile_at(spot) == tile
+}
+
 pub fn Tiling.area_of(self, tile: Int) -> Area {
+  claim every spot: Spot { result.has(spot) == @is_in(spot, tile) }
+
   (left, top) = (tile % @columns() * @tile_side, tile / @columns() * @tile_side)
   Area {
     left,
@@ -38,10 +45,31 @@ pub fn Tiling.area_of(self, tile: Int) -> Area {
 // In the order of their tiles.
 pub fn Tiling.pieces(self, area: Area) -> List<Piece> {
   require area.right < @width, area.bottom < @height
+  claim every piece in result {
+    every spot: Spot {
+      piece.area.has(spot) == (area.has(spot) and @is_in(spot, piece.tile))
+    }
+  }
+
+  claim every spot: Spot {
+    if area.has(spot) { result.any(piece => piece.tile == @tile_at(spot)) }
+  }
 
   var pieces = List<Piece>()
   for row in area.top / @tile_side..=area.bottom / @tile_side {
+    invariant every spot: Spot {
+      if area.has(spot) and spot.y / @tile_side < row {
+        pieces.any(piece => piece.tile == @tile_at(spot))
+      }
+    }
+
     for column in area.left / @tile_side..=area.right / @tile_side {
+      invariant every spot: Spot {
+        if area.has(spot) and (spot.y / @tile_side, spot.x / @tile_side) < (row, column) {
+          pieces.any(piece => piece.tile == @tile_at(spot))
+        }
+      }
+
       tile = row * @columns() + column
       shared_area = @area_of(tile).overlap(area) else panic("the area reaches this tile")
       pieces.push(Piece { tile, area: shared_area })
@@ -66,10 +94,31 @@ pub fn Tiling.position_of(self, spot: Spot) -> Int {
   spot.y % @tile_side * @tile_side + spot.x % @tile_side
 }
 
+pub proof fn each_spot_has_a_place_of_its_own(tiling: Tiling, a: Spot, b: Spot) {
+  require tiling.bounds().has(a), tiling.bounds().has(b)
+  claim 0 <= tiling.position_of(a) * cell_bytes <= tiling.page_size() - cell_bytes
+  claim if tiling.tile_at(a) == tiling.tile_at(b)
+      and tiling.position_of(a) == tiling.position_of(b) {
+    a == b
+  }
+}
+
+pub spec fn stored_cell(page: [u8], position: Int) -> Cell? {
+  opaque
+  start = position * cell_bytes
+  if 0 <= start <= page.size - cell_bytes { cells.unpack(page.load_le64(start)) } else { none }
+}
+
 pub fn cell_in(page: [u8], position: Int) -> Cell? {
+  claim result == stored_cell(page, position)
+
   cells.unpack(page.load_le64(position * cell_bytes))
 }
 
 pub fn put_cell(edit page: [u8], position: Int, cell: Cell?) {
+  claim every other: Int {
+    stored_cell(page, other) == if other == position { cell } else { stored_cell(old page, other) }
+  }
+
   page.store_le64(position * cell_bytes, cells.pack(cell))
 }
