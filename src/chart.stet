@@ -5,8 +5,9 @@
 import bytes { Bytes }
 import ./cells { Cell, Distance, State }
 import ./geometry { Area, Spot }
-import ./pager { CachePages, Damaged, Pager }
-import ./tiling { Tiling, cell_in, put_cell }
+import ./locality { is_piece_of, with_piece }
+import ./pager { Contents, Damaged, Pager }
+import ./tiling { Tiling, cell_in, put_cell, stored_cell }
 import ./waves { Patch }
 
 // A step changes a cell's neighbors, and reads theirs.
@@ -19,6 +20,38 @@ pub data Header { tiling: Tiling, shoals: Size = 0, backlogs: Map<Int, Backlog> 
 Header is Bytes { is_saved = true }
 
 pub type Chart { pager: Pager, pub readonly header: Header }
+
+// The whole chart as one patch, which only proofs can afford.
+pub spec fn Chart.whole(self) -> Patch { cells_in(@header.tiling, @pager.contents) }
+
+spec fn cells_in(layout: Tiling, contents: Contents) -> Patch {
+  opaque
+
+  claim result.area == layout.bounds()
+  claim every spot: Spot {
+    result.at(spot)
+      == if layout.bounds().has(spot) {
+        stored_cell(contents.page(layout.tile_at(spot)), layout.position_of(spot))
+      } else {
+        none
+      }
+  }
+
+  Patch.of(
+    layout.bounds(),
+    spot => stored_cell(contents.page(layout.tile_at(spot)), layout.position_of(spot)),
+  )
+}
+
+// Every page that was read held what had last been put there.
+pub spec fn Chart.is_faithful(self) -> Bool { @pager.is_faithful }
+
+// Nothing has happened to the chart but reading.
+pub spec fn Chart.is_same_as(self, before: Chart) -> Bool {
+  identical(@header, before.header)
+    and identical(@pager.contents, before.pager.contents)
+    and (before.is_faithful() or not @is_faithful())
+}
 
 pub type Change = add | dredge
 
@@ -107,18 +140,30 @@ pub fn Chart.advance(edit self, max_steps: Int) -> Size {
 }
 
 pub fn Chart.cell_at(edit self, spot: Spot) -> Cell? {
+  claim if succeeds { @is_same_as(old self) and @whole().area.has(spot) }
+  claim if succeeds and @is_faithful() { result == @whole().at(spot) }
+
   @check_has(spot)
   position = @header.tiling.position_of(spot)
   @pager.read_page(@header.tiling.tile_at(spot), page => cell_in(page, position))
 }
 
 pub fn Chart.load(edit self, area: Area) -> Patch {
+  claim if succeeds { @is_same_as(old self) and result.area == area }
+  claim if succeeds and @is_faithful() { is_piece_of(result, @whole()) }
+
   layout = @header.tiling
   var patch = Patch.empty(area)
-  for piece in layout.pieces(area) {
-    @pager.read_page(piece.tile, page => {
-      layout.each_spot(piece.area, (spot, position) => patch.set(spot, cell_in(page, position)))
-    })
+  pieces = layout.pieces(area)
+  for done, piece in pieces {
+    invariant @is_same_as(old self) and patch.area == area
+    invariant every spot: Spot {
+      if @is_faithful() and pieces[..done].any(earlier => earlier.area.has(spot)) {
+        patch.at(spot) == (old self).whole().at(spot)
+      }
+    }
+
+    @pager.read_page(piece.tile, page => read_cells(layout, page, piece.area, edit patch))
   }
 
   patch
@@ -185,4 +230,31 @@ fn Chart.update_backlog(edit self, tile: Int) {
   } else {
     _ = @header.backlogs.swap_remove(tile)
   }
+}
+
+fn read_cells(layout: Tiling, page: [u8], area: Area, edit patch: Patch) {
+  proved require layout.is_in_one_tile(area)
+  claim patch.area == old patch.area
+  claim every spot: Spot {
+    patch.at(spot)
+      == if area.has(spot) {
+        stored_cell(page, layout.position_of(spot))
+      } else {
+        (old patch).at(spot)
+      }
+  }
+
+  layout.each_spot(area, (spot, position) => {
+    invariant every other: Spot {
+      is_done = area.has(other) and layout.position_of(other) < position
+      patch.at(other)
+        == if is_done {
+          stored_cell(page, layout.position_of(other))
+        } else {
+          (old patch).at(other)
+        }
+    }
+
+    patch.set(spot, cell_in(page, position))
+  })
 }

@@ -72,6 +72,13 @@ fn check_exists(folder: Path) {
 
 data Page { contents: List<u8>, is_dirty: Bool }
 
+// What every page holds, for proofs. One that isn't listed is all zeros.
+pub spec data Contents { page_size: PageSize, pages: SpecMap<Int, List<u8>> }
+
+pub spec fn Contents.page(self, number: Int) -> [u8] {
+  @pages.get(number) else repeated_byte(0, @page_size)
+}
+
 // Once a call has failed, drop the Pager. The files still hold a whole commit.
 pub type Pager {
   folder: Path,
@@ -88,6 +95,12 @@ pub type Pager {
   retired: List<Slot> = [],
   free: List<Slot> = [],
   slot_count: Size = 0,
+  // What the pages ought to hold, after the edits so far. No proof can know what's in a file, so
+  // this starts blank. But claims are proved for every value of it, including the true one.
+  pub readonly contents: ProofOnly<Contents>,
+  // Whether each page that's been handed out was as in `contents`. That it always is, even after a
+  // restart, is only tested, so claims about a chart have this as their condition.
+  pub readonly is_faithful: ProofOnly<Bool> = proof_only(true),
 }
 
 // Fails with `exists` rather than write over either file.
@@ -111,6 +124,7 @@ pub fn Pager.open_to_read(folder: Path, cache_pages: CachePages) -> Pager {
     folder,
     file,
     writer_lock: none,
+    contents: proof_only(Contents { page_size: manifest.page_size, pages: SpecMap() }),
     manifest,
     cache: lru.Lru.new(cache_pages, 0),
     cache_pages,
@@ -121,10 +135,12 @@ pub fn Pager.open_to_read(folder: Path, cache_pages: CachePages) -> Pager {
 pub fn Pager.open_to_write(folder: Path, cache_pages: CachePages) -> Pager {
   check_exists(folder)
   writer_lock = io.lock("{folder}/")
+  manifest = Manifest.load(folder)
   var pager = Pager {
     folder,
     writer_lock,
-    manifest: Manifest.load(folder),
+    contents: proof_only(Contents { page_size: manifest.page_size, pages: SpecMap() }),
+    manifest,
     file: io.open_to_write("{folder}/tiles", create: false),
     cache: lru.Lru.new(cache_pages, 0),
     cache_pages,
@@ -140,17 +156,33 @@ pub fn Pager.page_size(self) -> PageSize { @manifest.page_size }
 
 // A page that was never written is all zeros.
 pub fn Pager.read_page<T: Owned, E>(edit self, number: Int, look: fn([u8]) -> T fails E) -> T {
-  index = @cached(number)
+  index = @hand_out(number)
   look(@cache.value(index).contents)
 }
 
 pub fn Pager.edit_page(edit self, number: Int, change: fn(edit [u8])) {
   require @writer_lock is not none
 
-  index = @cached(number)
+  index = @hand_out(number)
   edit page = @cache.value(index)
   page.is_dirty = true
   change(edit page.contents)
+  @contents =
+    proof_only(Contents { ..@contents, pages: @contents.pages.with_entry(number, page.contents) })
+}
+
+// Like `cached`, and notes for proofs whether the page is what it ought to be.
+fn Pager.hand_out(edit self, number: Int) -> Int {
+  claim identical(@contents, old @contents)
+  claim if succeeds {
+    0 <= result < @cache.entries.size
+      and @is_faithful
+        == (old @is_faithful and @cache.entries[result].value.contents == @contents.page(number))
+  }
+
+  index = @cached(number)
+  @is_faithful = proof_only(@is_faithful and @cache.value(index).contents == @contents.page(number))
+  index
 }
 
 // Makes every edit so far durable, together with a new root.

@@ -30,7 +30,13 @@ pub spec fn Tiling.is_in(self, spot: Spot, tile: Int) -> Bool {
   @bounds().has(spot) and @tile_at(spot) == tile
 }
 
+pub spec fn Tiling.is_in_one_tile(self, area: Area) -> Bool {
+  area.left / @tile_side == area.right / @tile_side
+    and area.top / @tile_side == area.bottom / @tile_side
+}
+
 pub fn Tiling.area_of(self, tile: Int) -> Area {
+  claim @is_in_one_tile(result)
   claim every spot: Spot { result.has(spot) == @is_in(spot, tile) }
 
   (left, top) = (tile % @columns() * @tile_side, tile / @columns() * @tile_side)
@@ -45,6 +51,7 @@ pub fn Tiling.area_of(self, tile: Int) -> Area {
 // In the order of their tiles.
 pub fn Tiling.pieces(self, area: Area) -> List<Piece> {
   require area.right < @width, area.bottom < @height
+  claim every piece in result { @is_in_one_tile(piece.area) }
   claim every piece in result {
     every spot: Spot {
       piece.area.has(spot) == (area.has(spot) and @is_in(spot, piece.tile))
@@ -72,6 +79,7 @@ pub fn Tiling.pieces(self, area: Area) -> List<Piece> {
 
       tile = row * @columns() + column
       shared_area = @area_of(tile).overlap(area) else panic("the area reaches this tile")
+      prove @is_in_one_tile(shared_area)
       pieces.push(Piece { tile, area: shared_area })
     }
   }
