@@ -4,10 +4,12 @@
 // is committed together with them.
 import bytes { Bytes }
 import ./cells { Cell, Distance, State }
+import ./exactness
 import ./geometry { Area, Spot }
 import ./locality { is_piece_of, with_piece }
+import ./pages { Edge, edges_among, has_other_cells, read_cells, write_cells }
 import ./pager { Contents, Damaged, Pager }
-import ./tiling { Tiling, cell_in, put_cell, stored_cell }
+import ./tiling { Piece, Tiling, cell_in, stored_cell }
 import ./waves { Patch }
 
 // A step changes a cell's neighbors, and reads theirs.
@@ -46,6 +48,32 @@ spec fn cells_in(layout: Tiling, contents: Contents) -> Patch {
 // Every page that was read held what had last been put there.
 pub spec fn Chart.is_faithful(self) -> Bool { @pager.is_faithful }
 
+// The header lists every tile that has an edge cell, with their least distance, and no other tile.
+pub spec fn Chart.lists_edges(self) -> Bool {
+  every tile: Int {
+    sums_up(@header.backlogs.get(tile), @header.tiling, @whole(), tile)
+  }
+}
+
+spec fn sums_up(listed: Backlog?, layout: Tiling, whole: Patch, tile: Int) -> Bool {
+  backlog = listed else return every spot: Spot {
+    if layout.is_in(spot, tile) { edge_distance(whole, spot) is none }
+  }
+
+  (any spot: Spot {
+    layout.is_in(spot, tile) and edge_distance(whole, spot) == backlog.least_distance
+  })
+    and every spot: Spot {
+      if layout.is_in(spot, tile) and edge_distance(whole, spot) is some(distance) {
+        backlog.least_distance <= distance
+      }
+    }
+}
+
+spec fn edge_distance(whole: Patch, spot: Spot) -> Distance? {
+  if whole.at(spot) is some(cell) and cell.state is not :resting { cell.distance } else { none }
+}
+
 // Nothing has happened to the chart but reading.
 pub spec fn Chart.is_same_as(self, before: Chart) -> Bool {
   identical(@header, before.header)
@@ -75,7 +103,17 @@ pub fn Chart.of(take pages: Pager) -> Chart {
 
 pub fn Chart.save(edit self) { @pager.commit(bytes.encode(@header)) }
 
-pub fn Chart.is_settled(self) -> Bool { @header.backlogs.is_empty() }
+pub fn Chart.is_settled(self) -> Bool {
+  claim if @lists_edges() { result == exactness.is_settled(@whole()) }
+
+  prove every spot: Spot {
+    if @lists_edges() and @header.backlogs.is_empty() { edge_distance(@whole(), spot) is none }
+  } by {
+    prove @header.backlogs.get(@header.tiling.tile_at(spot)) is none
+  }
+
+  @header.backlogs.is_empty()
+}
 
 pub fn Chart.check_has(self, spot: Spot) {
   if not @header.tiling.bounds().has(spot) { fail OffChart { spot, tiling: @header.tiling } }
@@ -171,47 +209,98 @@ pub fn Chart.load(edit self, area: Area) -> Patch {
 
 // Writes a patch back, and returns the tiles that this changed. The others stay clean.
 fn Chart.store(edit self, patch: Patch) -> List<Int> {
-  layout = @header.tiling
+  claim if succeeds { @header.tiling == old @header.tiling }
+  claim if succeeds and @is_faithful() {
+    (old self).is_faithful()
+      and @whole() == with_piece((old self).whole(), patch)
+      and (@lists_edges() or not (old self).lists_edges())
+  }
+
   var changed = List<Int>()
-  for piece in layout.pieces(patch.area) {
-    var differs = false
-    @pager.read_page(piece.tile, page => {
-      layout.each_spot(piece.area, (spot, position) => {
-        differs = differs or cell_in(page, position) != patch.at(spot)
-      })
-    })
+  pieces = @header.tiling.pieces(patch.area)
+  for done, piece in pieces {
+    invariant @header.tiling == old @header.tiling
+    invariant if @is_faithful() {
+      (old self).is_faithful() and (@lists_edges() or not (old self).lists_edges())
+    }
 
-    if not differs { continue }
+    invariant every spot: Spot {
+      if @is_faithful() {
+        is_done = pieces[..done].any(earlier => earlier.area.has(spot))
+        @whole().at(spot) == if is_done { patch.at(spot) } else { (old self).whole().at(spot) }
+      }
+    }
 
-    @pager.edit_page(piece.tile, (edit page) => {
-      layout.each_spot(
-        piece.area,
-        (spot, position) => put_cell(edit page, position, patch.at(spot)),
-      )
-    })
+    if @store_piece(patch, piece) { changed.push(piece.tile) }
+  }
 
-    @update_backlog(piece.tile)
-    changed.push(piece.tile)
+  proof if @is_faithful() {
+    waves.same_cells_make_the_same_patch(@whole(), with_piece((old self).whole(), patch))
   }
 
   changed
 }
 
-// A cell on the unfinished edge of a wave.
-pub data Edge { spot: Spot, cell: Cell }
+// Returns whether that changed the tile.
+fn Chart.store_piece(edit self, patch: Patch, piece: Piece) -> Bool {
+  proved require @header.tiling.is_in_one_tile(piece.area)
+  proved require every spot: Spot {
+    if piece.area.has(spot) { @header.tiling.is_in(spot, piece.tile) }
+  }
+
+  claim if succeeds { @header.tiling == old @header.tiling }
+  claim if succeeds and @is_faithful() {
+    (old self).is_faithful() and every spot: Spot {
+      @whole().at(spot)
+        == if piece.area.has(spot) { patch.at(spot) } else { (old self).whole().at(spot) }
+    }
+  }
+
+  claim if succeeds and @is_faithful() and (old self).lists_edges() { @lists_edges() }
+
+  layout = @header.tiling
+  if not @pager.read_page(piece.tile, page => has_other_cells(layout, page, piece.area, patch)) {
+    return false
+  }
+
+  @pager.edit_page(piece.tile, (edit page) => write_cells(layout, edit page, piece.area, patch))
+  prove if @is_faithful() { (old self).is_faithful() }
+  prove every number: Int {
+    if number != piece.tile {
+      @pager.contents.page(number) == (old @pager).contents.page(number)
+    }
+  }
+
+  prove every spot: Spot {
+    if layout.is_in(spot, piece.tile) { layout.is_in_one_tile(piece.area.including(spot)) }
+  } by {
+    tiling.a_tile_is_one_square(layout, piece.area, spot, piece.tile)
+  }
+
+  prove every spot: Spot {
+    if @is_faithful() {
+      @whole().at(spot)
+        == if piece.area.has(spot) { patch.at(spot) } else { (old self).whole().at(spot) }
+    }
+  }
+
+  @update_backlog(piece.tile)
+  true
+}
 
 pub fn Chart.edges_in(edit self, tile: Int) -> List<Edge> {
-  layout = @header.tiling
-  var edges = List<Edge>()
-  @pager.read_page(tile, page => {
-    layout.each_spot(layout.area_of(tile), (spot, position) => {
-      if cell_in(page, position) is some(cell) and cell.state is not :resting {
-        edges.push(Edge { spot, cell })
-      }
-    })
-  })
+  claim if succeeds { @is_same_as(old self) }
+  claim if succeeds and @is_faithful() {
+    every edge: Edge {
+      result.has(edge)
+        == (@header.tiling.is_in(edge.spot, tile)
+          and @whole().at(edge.spot) == edge.cell
+          and edge.cell.state is not :resting)
+    }
+  }
 
-  edges
+  layout = @header.tiling
+  @pager.read_page(tile, page => edges_among(layout, page, layout.area_of(tile)))
 }
 
 // The tiles that may have an edge which threatens an answer of up to `distance` in this area.
@@ -223,38 +312,31 @@ pub fn Chart.tiles_with_edges_near(self, area: Area, distance: Int) -> List<Int>
 }
 
 fn Chart.update_backlog(edit self, tile: Int) {
+  claim if succeeds {
+    @header.tiling == old @header.tiling and identical(@pager.contents, old @pager.contents)
+  }
+
+  claim if succeeds and @is_faithful() {
+    (old self).is_faithful() and sums_up(@header.backlogs.get(tile), @header.tiling, @whole(), tile)
+  }
+
+  claim every other: Int {
+    if succeeds and other != tile {
+      @header.backlogs.get(other) == (old @header).backlogs.get(other)
+    }
+  }
+
   edges = @edges_in(tile)
+  prove every spot: Spot {
+    if @is_faithful() and @header.tiling.is_in(spot, tile) and @whole().at(spot) is some(cell) {
+      cell.state is :resting or edges.has(Edge { spot, cell })
+    }
+  }
+
   if edges.map(edge => edge.cell.distance).min() is some(least_distance) {
     clearing = edges.count(edge => edge.cell.state is :clearing)
     @header.backlogs[tile] = Backlog { clearing, spreading: edges.size - clearing, least_distance }
   } else {
     _ = @header.backlogs.swap_remove(tile)
   }
-}
-
-fn read_cells(layout: Tiling, page: [u8], area: Area, edit patch: Patch) {
-  proved require layout.is_in_one_tile(area)
-  claim patch.area == old patch.area
-  claim every spot: Spot {
-    patch.at(spot)
-      == if area.has(spot) {
-        stored_cell(page, layout.position_of(spot))
-      } else {
-        (old patch).at(spot)
-      }
-  }
-
-  layout.each_spot(area, (spot, position) => {
-    invariant every other: Spot {
-      is_done = area.has(other) and layout.position_of(other) < position
-      patch.at(other)
-        == if is_done {
-          stored_cell(page, layout.position_of(other))
-        } else {
-          (old patch).at(other)
-        }
-    }
-
-    patch.set(spot, cell_in(page, position))
-  })
 }

@@ -102,6 +102,15 @@ pub fn Tiling.position_of(self, spot: Spot) -> Int {
   spot.y % @tile_side * @tile_side + spot.x % @tile_side
 }
 
+pub proof fn a_tile_is_one_square(tiling: Tiling, area: Area, spot: Spot, tile: Int) {
+  require tiling.is_in_one_tile(area), tiling.is_in(Spot { x: area.left, y: area.top }, tile)
+  require tiling.is_in(spot, tile)
+  claim tiling.is_in_one_tile(area.including(spot))
+
+  prove spot.x / tiling.tile_side == area.left / tiling.tile_side
+  prove spot.y / tiling.tile_side == area.top / tiling.tile_side
+}
+
 pub proof fn each_spot_has_a_place_of_its_own(tiling: Tiling, a: Spot, b: Spot) {
   require tiling.bounds().has(a), tiling.bounds().has(b)
   claim 0 <= tiling.position_of(a) * cell_bytes <= tiling.page_size() - cell_bytes
