@@ -4,11 +4,14 @@
 // is committed together with them.
 import bytes { Bytes }
 import ./cells { Cell, Distance, State }
+import ./edits { Change, covers, edit_cells, edited, is_edited }
 import ./exactness
 import ./geometry { Area, Spot }
-import ./locality { is_piece_of, with_piece }
+import ./locality { has_margin, is_piece_of, with_piece }
 import ./pages { Edge, edges_among, has_other_cells, read_cells, write_cells }
 import ./pager { Contents, Damaged, Pager }
+import ./soundness { is_sound }
+import ./stepping { leads_to }
 import ./tiling { Piece, Tiling, cell_in, stored_cell }
 import ./waves { Patch }
 
@@ -21,7 +24,13 @@ pub data Backlog { clearing: Size, spreading: Size, least_distance: Distance }
 pub data Header { tiling: Tiling, shoals: Size = 0, backlogs: Map<Int, Backlog> = Map() }
 Header is Bytes { is_saved = true }
 
+claim every header: Header { bytes.try_decode<Header>(bytes.encode(header)) == header }
+
 pub type Chart { pager: Pager, pub readonly header: Header }
+  // A chart that was valid stays so, whatever is done to it. After a failure it has to be dropped.
+  claim every pub method {
+    if succeeds and @is_faithful() and (old self).is_valid() { @is_valid() }
+  }
 
 // The whole chart as one patch, which only proofs can afford.
 pub spec fn Chart.whole(self) -> Patch { cells_in(@header.tiling, @pager.contents) }
@@ -47,6 +56,8 @@ spec fn cells_in(layout: Tiling, contents: Contents) -> Patch {
 
 // Every page that was read held what had last been put there.
 pub spec fn Chart.is_faithful(self) -> Bool { @pager.is_faithful }
+
+pub spec fn Chart.is_valid(self) -> Bool { is_sound(@whole()) and @lists_edges() }
 
 // The header lists every tile that has an edge cell, with their least distance, and no other tile.
 pub spec fn Chart.lists_edges(self) -> Bool {
@@ -81,8 +92,6 @@ pub spec fn Chart.is_same_as(self, before: Chart) -> Bool {
     and (before.is_faithful() or not @is_faithful())
 }
 
-pub type Change = add | dredge
-
 pub data OffChart { spot: Spot, tiling: Tiling }
 
 pub OffChart is Shown {
@@ -95,13 +104,24 @@ pub fn create(folder: Path, tiling: Tiling) {
   pager.create(folder, tiling.page_size(), bytes.encode(Header { tiling }))
 }
 
+pub proof fn a_new_chart_is_valid(sea: Chart, layout: Tiling) {
+  require sea.header == Header { tiling: layout }, sea.pager.contents.pages.is_empty()
+  claim sea.is_valid()
+
+  prove every spot: Spot { sea.whole().at(spot) is none }
+}
+
 pub fn Chart.of(take pages: Pager) -> Chart {
   header = bytes.try_decode<Header>(pages.root()) else fail Damaged.manifest
   if pages.page_size() != header.tiling.page_size() { fail Damaged.manifest }
   Chart { pager: pages, header }
 }
 
-pub fn Chart.save(edit self) { @pager.commit(bytes.encode(@header)) }
+pub fn Chart.save(edit self) {
+  claim if succeeds { @is_same_as(old self) }
+
+  @pager.commit(bytes.encode(@header))
+}
 
 pub fn Chart.is_settled(self) -> Bool {
   claim if @lists_edges() { result == exactness.is_settled(@whole()) }
@@ -121,29 +141,71 @@ pub fn Chart.check_has(self, spot: Spot) {
 
 // Adds or dredges every cell of these areas, which starts their waves. Returns how many changed.
 pub fn Chart.apply(edit self, change: Change, areas: [Area]) -> Int {
-  var by_tile = Map<Int, List<Area>>()
-  for area in areas {
-    @check_has(Spot { x: area.right, y: area.bottom })
-    for piece in @header.tiling.pieces(area) {
-      by_tile.get_or_insert(piece.tile, []).push(piece.area)
-    }
+  claim if succeeds and @is_faithful() {
+    (old self).is_faithful() and is_edited((old self).whole(), @whole(), change, areas)
   }
 
+  by_tile = @parts_by_tile(areas)
   var changed = 0
   for tile, parts in by_tile {
-    var patch = @load(@header.tiling.area_of(tile))
-    for part in parts {
-      changed += part.spots().count(spot => match change {
-        :add => patch.add_shoal(spot)
-        :dredge => patch.dredge(spot)
-      })
+    invariant @header.tiling == old @header.tiling
+    invariant if @is_faithful() {
+      (old self).is_faithful() and (@lists_edges() or not (old self).lists_edges())
     }
 
+    invariant every spot: Spot {
+      if @is_faithful() {
+        was = (old self).whole().at(spot)
+        is_done = covers(areas, spot) and not _rest.has(@header.tiling.tile_at(spot))
+        @whole().at(spot) == if is_done { edited(was, spot, change) } else { was }
+      }
+    }
+
+    var patch = @load(@header.tiling.area_of(tile))
+    changed += edit_cells(edit patch, change, parts)
     _ = @store(patch)
   }
 
   @header.shoals += if change is :add { changed } else { -changed }
+  proof if @is_faithful() {
+    edits.an_edit_keeps_soundness((old self).whole(), @whole(), change, areas)
+  }
+
   changed
+}
+
+fn Chart.parts_by_tile(self, areas: [Area]) -> Map<Int, List<Area>> {
+  claim if succeeds { is_split(@header.tiling, areas, result) }
+
+  var by_tile = Map<Int, List<Area>>()
+  for done, area in areas {
+    invariant is_split(@header.tiling, areas[..done], by_tile)
+
+    @check_has(Spot { x: area.right, y: area.bottom })
+    pieces = @header.tiling.pieces(area)
+    for placed, piece in pieces {
+      invariant every tile: Int, spot: Spot {
+        covers(by_tile.get(tile) else [], spot)
+          == (@header.tiling.is_in(spot, tile)
+            and (covers(areas[..done], spot)
+              or pieces[..placed].any(earlier => earlier.area.has(spot))))
+      }
+
+      by_tile.get_or_insert(piece.tile, []).push(piece.area)
+    }
+  }
+
+  by_tile
+}
+
+// The areas are on the chart, and each tile has just its own part of them.
+spec fn is_split(layout: Tiling, areas: [Area], by_tile: Map<Int, List<Area>>) -> Bool {
+  (every spot: Spot {
+    if covers(areas, spot) { layout.bounds().has(spot) }
+  })
+    and every tile: Int, spot: Spot {
+      covers(by_tile.get(tile) else [], spot) == (layout.is_in(spot, tile) and covers(areas, spot))
+    }
 }
 
 // A tile's place in the queue. All clearing comes before any spreading, as `Patch.advance` asks.
@@ -157,9 +219,23 @@ fn Chart.turn_of(self, tile: Int) -> Turn? {
 
 // Moves the waves on until they've settled or taken `max_steps`. Returns the number of steps.
 pub fn Chart.advance(edit self, max_steps: Int) -> Size {
+  // Going a tile at a time is taking that many steps on the whole chart.
+  claim if succeeds and @is_faithful() {
+    (old self).is_faithful() and leads_to((old self).whole(), @whole(), @whole().area, result)
+  }
+
+  claim if succeeds { result <= max(max_steps, 0) }
+
   var queue = Heap.of(@header.backlogs.filter_map((tile, _) => @turn_of(tile)), (a, b) => a < b)
   var taken = 0
   while taken < max_steps {
+    invariant @header.tiling == old @header.tiling and 0 <= taken <= max(max_steps, 0)
+    invariant if @is_faithful() {
+      (old self).is_faithful()
+        and leads_to((old self).whole(), @whole(), @whole().area, taken)
+        and (@lists_edges() or not (old self).lists_edges())
+    }
+
     turn = queue.pop((a, b) => a < b) else break
 
     // A tile is queued again whenever it changes, which leaves its older turns out of date.
@@ -168,10 +244,22 @@ pub fn Chart.advance(edit self, max_steps: Int) -> Size {
     area = @header.tiling.area_of(turn.tile)
     var patch = @load(area.widened(step_reach, @header.tiling.bounds()))
     state: State = if turn.is_spreading { :spreading } else { :clearing }
-    taken += patch.advance(area, state, max_steps - taken)
-    for tile in @store(patch) {
+    spec before = @whole()
+    prove has_margin(patch.area, area, before.area)
+    count = patch.advance(area, state, max_steps - taken)
+    changed = @store(patch)
+    proof if @is_faithful() {
+      stepping.runs_of_steps_join((old self).whole(), before, @whole(), before.area, taken, count)
+    }
+
+    taken += count
+    for tile in changed {
       if @turn_of(tile) is some(next) { queue.push(next, (a, b) => a < b) }
     }
+  }
+
+  proof if @is_faithful() {
+    stepping.steps_keep_soundness((old self).whole(), @whole(), @whole().area, taken)
   }
 
   taken

@@ -1,7 +1,8 @@
 // The command line: shoal CHART COMMAND ...
 import cli
 import io
-import ./chart { Change, Chart, OffChart }
+import ./chart { Chart, OffChart }
+import ./edits { Change }
 import ./geometry { Area, Spot }
 import ./pager { CachePages, Damaged, NoChart, Pager }
 import ./reports

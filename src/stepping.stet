@@ -67,6 +67,31 @@ pub proof fn one_more_step(
   claim leads_to(first, last, within, count + 1)
 }
 
+pub proof fn runs_of_steps_join(
+  first: Patch,
+  middle: Patch,
+  last: Patch,
+  within: Area,
+  count: Int,
+  more: Int,
+) {
+  require leads_to(first, middle, within, count), leads_to(middle, last, within, more)
+  claim leads_to(first, last, within, count + more)
+  decreases more
+
+  prove every before: Patch, edge: Spot {
+    if more > 0
+        and within.has(edge)
+        and is_step(before, last, edge)
+        and leads_to(middle, before, within, more - 1) {
+      leads_to(first, last, within, count + more)
+    }
+  } by {
+    runs_of_steps_join(first, middle, before, within, count, more - 1)
+    one_more_step(first, before, last, within, count + more - 1, edge)
+  }
+}
+
 pub proof fn a_step_keeps_soundness(before: Patch, after: Patch, edge: Spot) {
   require is_step(before, after, edge)
   claim has_same_shoals(after, before)
