@@ -10,7 +10,7 @@ import ./geometry { Area, Spot }
 import ./locality { has_margin, is_piece_of, with_piece }
 import ./pages { Edge, edges_among, has_other_cells, read_cells, write_cells }
 import ./pager { Contents, Damaged, Pager }
-import ./soundness { is_sound }
+import ./soundness { is_sound, steps }
 import ./stepping { leads_to }
 import ./tiling { Piece, Tiling, cell_in, stored_cell }
 import ./waves { Patch }
@@ -393,10 +393,39 @@ pub fn Chart.edges_in(edit self, tile: Int) -> List<Edge> {
 
 // The tiles that may have an edge which threatens an answer of up to `distance` in this area.
 pub fn Chart.tiles_with_edges_near(self, area: Area, distance: Int) -> List<Int> {
-  @header.backlogs.filter_map((tile, backlog) => {
+  claim every edge: Spot, spot: Spot {
+    if @lists_edges()
+        and area.has(spot)
+        and @whole().at(edge) is some(cell)
+        and cell.threatens(steps(edge, spot), distance) {
+      result.has(@header.tiling.tile_at(edge))
+    }
+  } by {
+    tile = @header.tiling.tile_at(edge)
+    prove @header.tiling.is_in(edge, tile)
+    prove sums_up(@header.backlogs.get(tile), @header.tiling, @whole(), tile)
+    prove edge_distance(@whole(), edge) is some(least) and least + steps(edge, spot) <= distance
+    prove @header.backlogs.get(tile) is some(backlog)
+      and backlog.least_distance + steps(edge, spot) <= distance
+  }
+
+  var near = List<Int>()
+  for tile, backlog in @header.backlogs {
+    invariant every edge: Spot, spot: Spot {
+      listed = @header.tiling.tile_at(edge)
+      if @header.tiling.bounds().has(edge)
+          and area.has(spot)
+          and @header.backlogs.get(listed) is some(held)
+          and not _rest.has(listed) {
+        near.has(listed) or held.least_distance + steps(edge, spot) > distance
+      }
+    }
+
     steps_away = @header.tiling.area_of(tile).steps_to(area)
-    if backlog.least_distance + steps_away <= distance { tile } else { none }
-  })
+    if backlog.least_distance + steps_away <= distance { near.push(tile) }
+  }
+
+  near
 }
 
 fn Chart.update_backlog(edit self, tile: Int) {

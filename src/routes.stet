@@ -2,7 +2,7 @@
 // any cell that it touches.
 import ./chart { Chart }
 import ./geometry { Spot }
-import ./soundings { Nearest, Probe, batch_size, nearest_to, threatened_among }
+import ./soundings { Nearest, Probe, batch_size, nearest_to, safe_among }
 
 pub type Waypoints = List<Spot> where it.size > 0
 
@@ -80,7 +80,7 @@ fn is_threatened(edit sea: Chart, waypoints: Waypoints, tightest: Tightest) -> B
       Probe { spot: stretch[offset], distance: tightest.nearest.distance + Int(is_earlier) }
     })
 
-    has_threat = not threatened_among(edit sea, probes).is_empty()
+    has_threat = safe_among(edit sea, probes).size < probes.size
   })
 
   has_threat

@@ -3,7 +3,11 @@
 // An answer is settled if no cell on a wave's edge threatens it. exactness.stet proves that such an
 // answer is exact.
 import ./chart { Chart }
+import ./exactness { is_out_of_reach }
 import ./geometry { Area, Spot }
+import ./pages { Edge }
+import ./soundness { steps }
+import ./waves { Patch }
 
 // Threats are looked for near this many spots at a time.
 pub const batch_size = 64
@@ -17,7 +21,18 @@ pub data Sounding { nearest: Nearest?, is_settled: Bool }
 pub data Probe { spot: Spot, distance: Int }
 
 // A cell that's being cleared has lost its shoal, so it gives no answer.
+pub spec fn answer_at(whole: Patch, spot: Spot) -> Nearest? {
+  if whole.at(spot) is some(cell) and cell.state is not :clearing {
+    Nearest { shoal: cell.nearest, distance: cell.distance }
+  } else {
+    none
+  }
+}
+
 pub fn nearest_to(edit sea: Chart, spot: Spot) -> Nearest? {
+  claim if succeeds { sea.is_same_as(old sea) and sea.whole().area.has(spot) }
+  claim if succeeds and sea.is_faithful() { result == answer_at(sea.whole(), spot) }
+
   cell = try sea.cell_at(spot)
   if cell.state is :clearing {
     none
@@ -36,10 +51,10 @@ pub fn sound(edit sea: Chart, spots: [Spot]) -> List<Sounding> {
       if found[index] is some(nearest) { probes.push(Probe { spot, distance: nearest.distance }) }
     }
 
-    threatened = Set.of(threatened_among(edit sea, probes).map(probe => probe.spot))
+    safe = Set.of(safe_among(edit sea, probes).map(probe => probe.spot))
     for index, nearest in found {
       // Any wave may reach a spot that has no distance yet.
-      is_settled = if nearest is none { sea.is_settled() } else { not threatened.has(batch[index]) }
+      is_settled = if nearest is none { sea.is_settled() } else { safe.has(batch[index]) }
       soundings.push(Sounding { nearest, is_settled })
     }
   }
@@ -47,30 +62,99 @@ pub fn sound(edit sea: Chart, spots: [Spot]) -> List<Sounding> {
   soundings
 }
 
-// Reads only the tiles whose edges are near enough to matter.
-pub fn threatened_among(edit sea: Chart, probes: [Probe]) -> List<Probe> {
-  first = probes.first() else return []
-  var around = Area.between(first.spot, first.spot), farthest = 0
-  for probe in probes {
-    (around, farthest) = (around.including(probe.spot), max(farthest, probe.distance))
-  }
+// The probes that no edge threatens. Reads only the tiles whose edges are near enough to matter.
+pub fn safe_among(edit sea: Chart, probes: [Probe]) -> List<Probe> {
+  claim if succeeds { sea.is_same_as(old sea) and is_selection(result, probes) }
 
-  var safe = copy probes, threatened = List<Probe>()
-  for tile in sea.tiles_with_edges_near(around, farthest) {
-    for edge in sea.edges_in(tile) {
-      if not edge.cell.threatens(around.steps_to(Area.between(edge.spot, edge.spot)), farthest) {
-        continue
-      }
-
-      safe.retain(probe => {
-        is_threat = edge.cell.threatens(edge.spot.steps_to(probe.spot), probe.distance)
-        if is_threat { threatened.push(probe) }
-        not is_threat
-      })
-
-      if safe.is_empty() { return threatened }
+  // It finds just what a search of the whole chart would.
+  claim every probe in probes {
+    if succeeds and sea.is_faithful() and sea.lists_edges() {
+      result.has(probe) == is_out_of_reach(sea.whole(), probe.spot, probe.distance)
     }
   }
 
-  threatened
+  first = probes.first() else return []
+  var around = Area.between(first.spot, first.spot), farthest = 0
+  for done, probe in probes {
+    invariant every seen in probes[..done] { around.has(seen.spot) and seen.distance <= farthest }
+
+    (around, farthest) = (around.including(probe.spot), max(farthest, probe.distance))
+  }
+
+  spec whole = sea.whole()
+  var safe = copy probes
+  tiles = sea.tiles_with_edges_near(around, farthest)
+  for searched, tile in tiles {
+    invariant sea.is_same_as(old sea) and is_selection(safe, probes)
+    invariant every probe in probes {
+      if sea.is_faithful() and is_out_of_reach(whole, probe.spot, probe.distance) {
+        safe.has(probe)
+      }
+    }
+
+    invariant every probe: Probe, spot: Spot {
+      if sea.is_faithful()
+          and safe.has(probe)
+          and whole.at(spot) is some(cell)
+          and tiles[..searched].has(sea.header.tiling.tile_at(spot)) {
+        not cell.threatens(steps(spot, probe.spot), probe.distance)
+      }
+    }
+
+    edges = sea.edges_in(tile)
+    prove every spot: Spot {
+      if sea.is_faithful()
+          and sea.header.tiling.tile_at(spot) == tile
+          and whole.at(spot) is some(cell) {
+        cell.state is :resting or edges.has(Edge { spot, cell })
+      }
+    }
+
+    prove every edge in edges { not sea.is_faithful() or whole.at(edge.spot) == edge.cell }
+    prove every probe in probes {
+      if sea.is_faithful() and is_out_of_reach(whole, probe.spot, probe.distance) {
+        not edges.any(edge => is_threat(edge, probe))
+      }
+    }
+
+    drop_threatened(edit safe, edges, around, farthest)
+    if safe.is_empty() { break }
+  }
+
+  safe
+}
+
+// `kept` has only probes of `all`, and is as long only if it has every one.
+pub spec fn is_selection(kept: [Probe], all: [Probe]) -> Bool {
+  kept.size <= all.size
+    and (every probe in kept { all.has(probe) })
+    and (kept.size == all.size) == every probe in all { kept.has(probe) }
+}
+
+fn is_threat(edge: Edge, probe: Probe) -> Bool {
+  edge.cell.threatens(edge.spot.steps_to(probe.spot), probe.distance)
+}
+
+// The probes all lie in `around`, and none has a distance over `farthest`, which rules out most
+// edges at a glance.
+fn drop_threatened(edit probes: List<Probe>, edges: [Edge], around: Area, farthest: Int) {
+  proved require every probe in probes { around.has(probe.spot) and probe.distance <= farthest }
+  claim is_selection(probes, old probes)
+  claim every probe in old probes {
+    probes.has(probe) == not edges.any(edge => is_threat(edge, probe))
+  }
+
+  for done, edge in edges {
+    invariant is_selection(probes, old probes)
+    invariant every probe in old probes {
+      probes.has(probe) == not edges[..done].any(earlier => is_threat(earlier, probe))
+    }
+
+    if not edge.cell.threatens(around.steps_to(Area.between(edge.spot, edge.spot)), farthest) {
+      continue
+    }
+
+    probes.retain(probe => not is_threat(edge, probe))
+    if probes.is_empty() { return }
+  }
 }
