@@ -51,6 +51,18 @@ pub proof fn a_settled_patch_is_exact(patch: Patch, spot: Spot) {
   }
 }
 
+pub proof fn a_settled_patch_stays_so(patch: Patch, later: Patch, within: Area, count: Int) {
+  require is_settled(patch), leads_to(patch, later, within, count)
+  claim count == 0 and later == patch
+  decreases count
+
+  prove every before: Patch, edge: Spot {
+    if count > 0 and leads_to(patch, before, within, count - 1) { not is_step(before, later, edge) }
+  } by {
+    a_settled_patch_stays_so(patch, before, within, count - 1)
+  }
+}
+
 // This holds while waves are under way elsewhere.
 pub proof fn an_unthreatened_answer_is_exact(patch: Patch, spot: Spot, cell: Cell) {
   require is_sound(patch), patch.at(spot) == cell, is_out_of_reach(patch, spot, cell.distance)

@@ -6,7 +6,8 @@ import ./chart { Chart }
 import ./exactness { is_out_of_reach }
 import ./geometry { Area, Spot }
 import ./pages { Edge }
-import ./soundness { steps }
+import ./soundness { is_sound, steps }
+import ./stepping { leads_to }
 import ./waves { Patch }
 
 // Threats are looked for near this many spots at a time.
@@ -41,25 +42,120 @@ pub fn nearest_to(edit sea: Chart, spot: Spot) -> Nearest? {
   }
 }
 
+// What a query of this spot has to say.
+pub spec fn sounding_at(whole: Patch, spot: Spot) -> Sounding {
+  nearest = answer_at(whole, spot)
+    else return Sounding { nearest: none, is_settled: exactness.is_settled(whole) }
+  Sounding { nearest, is_settled: is_out_of_reach(whole, spot, nearest.distance) }
+}
+
+// This is what a fresh calculation gives. It depends only on where the shoals are.
+pub spec fn is_right(whole: Patch, spot: Spot, answer: Nearest?) -> Bool {
+  nearest = answer else return every other: Spot { not whole.is_shoal(other) }
+  whole.is_shoal(nearest.shoal)
+    and steps(spot, nearest.shoal) == nearest.distance
+    and every other: Spot {
+      if whole.is_shoal(other) { steps(spot, other) >= nearest.distance }
+    }
+}
+
 // This is quickest if spots that are near each other in the list are near on the chart.
 pub fn sound(edit sea: Chart, spots: [Spot]) -> List<Sounding> {
-  var soundings = List<Sounding>()
-  for batch in spots.chunks(batch_size) {
-    found = batch.map(spot => nearest_to(edit sea, spot))
-    var probes = List<Probe>()
-    for index, spot in batch {
-      if found[index] is some(nearest) { probes.push(Probe { spot, distance: nearest.distance }) }
-    }
-
-    safe = Set.of(safe_among(edit sea, probes).map(probe => probe.spot))
-    for index, nearest in found {
-      // Any wave may reach a spot that has no distance yet.
-      is_settled = if nearest is none { sea.is_settled() } else { safe.has(batch[index]) }
-      soundings.push(Sounding { nearest, is_settled })
+  claim if succeeds { sea.is_same_as(old sea) and result.size == spots.size }
+  claim every index, spot in spots {
+    if succeeds and sea.is_faithful() and sea.lists_edges() {
+      result[index] == sounding_at(sea.whole(), spot)
     }
   }
 
+  // A pilot is never told that a wrong answer is settled.
+  claim every index, spot in spots {
+    if succeeds and sea.is_faithful() and sea.is_valid() and result[index].is_settled {
+      is_right(sea.whole(), spot, result[index].nearest)
+    }
+  } by {
+    a_settled_sounding_is_right(sea.whole(), spot)
+  }
+
+  // Once no wave is left, every answer is settled.
+  claim if succeeds and sea.is_faithful() and sea.lists_edges() and sea.is_settled() {
+    every sounding in result { sounding.is_settled }
+  }
+
+  var soundings = List<Sounding>()
+  for start in 0..spots.size by batch_size {
+    invariant sea.is_same_as(old sea) and soundings.size == min(start, spots.size)
+    invariant are_soundings(sea, spots[..soundings.size], soundings)
+
+    soundings.append(sound_batch(edit sea, spots[start..].first_items(batch_size)))
+  }
+
   soundings
+}
+
+spec fn are_soundings(sea: Chart, spots: [Spot], soundings: [Sounding]) -> Bool {
+  soundings.size == spots.size and every index, spot in spots {
+    sea.whole().area.has(spot)
+      and (not (sea.is_faithful() and sea.lists_edges())
+        or soundings[index] == sounding_at(sea.whole(), spot))
+  }
+}
+
+fn sound_batch(edit sea: Chart, spots: [Spot]) -> List<Sounding> {
+  claim if succeeds {
+    sea.is_same_as(old sea) and are_soundings(sea, spots, result)
+  }
+
+  var found = List<Nearest?>(), probes = List<Probe>()
+  for done, spot in spots {
+    invariant sea.is_same_as(old sea) and found.size == done
+    invariant every index in 0..done {
+      sea.whole().area.has(spots[index])
+        and (not sea.is_faithful() or found[index] == answer_at(sea.whole(), spots[index]))
+    }
+
+    invariant every index in 0..done {
+      if found[index] is some(nearest) {
+        probes.has(Probe { spot: spots[index], distance: nearest.distance })
+      }
+    }
+
+    answer = nearest_to(edit sea, spot)
+    found.push(answer)
+    if answer is some(nearest) { probes.push(Probe { spot, distance: nearest.distance }) }
+  }
+
+  safe = safe_among(edit sea, probes)
+  List.filled_by(spots.size, index => {
+    // Any wave may reach a spot that has no distance yet.
+    nearest = found[index] else return Sounding { nearest: none, is_settled: sea.is_settled() }
+    probe = Probe { spot: spots[index], distance: nearest.distance }
+    Sounding { nearest, is_settled: safe.size == probes.size or safe.has(probe) }
+  })
+}
+
+proof fn a_settled_sounding_is_right(whole: Patch, spot: Spot) {
+  require is_sound(whole), whole.area.has(spot), sounding_at(whole, spot).is_settled
+  claim is_right(whole, spot, sounding_at(whole, spot).nearest)
+
+  if exactness.is_settled(whole) {
+    exactness.a_settled_patch_is_exact(whole, spot)
+  } else if whole.at(spot) is some(cell) {
+    exactness.an_unthreatened_answer_is_exact(whole, spot, cell)
+  }
+}
+
+// After any more steps of the waves, the same query gives the same settled answer.
+pub proof fn a_settled_sounding_lasts(whole: Patch, later: Patch, count: Int, spot: Spot) {
+  require is_sound(whole), leads_to(whole, later, whole.area, count)
+  require sounding_at(whole, spot).is_settled
+  claim sounding_at(later, spot) == sounding_at(whole, spot)
+
+  if exactness.is_settled(whole) {
+    exactness.a_settled_patch_stays_so(whole, later, whole.area, count)
+  } else if whole.at(spot) is some(cell) {
+    exactness.an_unthreatened_answer_lasts(whole, later, whole.area, count, spot, cell)
+  }
 }
 
 // The probes that no edge threatens. Reads only the tiles whose edges are near enough to matter.
