@@ -2,6 +2,7 @@
 // any cell that it touches.
 import ./chart { Chart }
 import ./geometry { Spot }
+import ./legs { cells_of_leg }
 import ./soundings { Nearest, Probe, batch_size, nearest_to, safe_among }
 
 pub type Waypoints = List<Spot> where it.size > 0
@@ -11,29 +12,6 @@ pub data Tightest { place: Int, spot: Spot, nearest: Nearest }
 
 // A settled clearance with no tightest spot means that the chart has no shoals.
 pub data Clearance { tightest: Tightest?, is_settled: Bool }
-
-// The cells after `from` that a line between the two centers touches, in order. Where it passes
-// exactly through a corner, it touches the cells on both sides.
-fn cells_of_leg(from: Spot, to: Spot) -> List<Spot> {
-  (run, rise) = ((to.x - from.x).abs(), (to.y - from.y).abs())
-  (east, south) = ((to.x - from.x).sign(), (to.y - from.y).sign())
-  var cells = List<Spot>(), x = from.x, y = from.y
-  while x != to.x or y != to.y {
-    // When the line leaves this column and this row, as fractions of the leg times 2 * run * rise.
-    leaves_column = (2 * (x - from.x).abs() + 1) * rise
-    leaves_row = (2 * (y - from.y).abs() + 1) * run
-    if leaves_column == leaves_row {
-      cells.push(Spot { x: x + east, y })
-      cells.push(Spot { x, y: y + south })
-    }
-
-    if leaves_column <= leaves_row { x += east }
-    if leaves_row <= leaves_column { y += south }
-    cells.push(Spot { x, y })
-  }
-
-  cells
-}
 
 // Passes on the route's cells a few at a time, with the place of the first of them.
 fn each_stretch<E>(waypoints: Waypoints, visit: fn(Int, [Spot]) fails E) {
