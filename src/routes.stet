@@ -1,6 +1,7 @@
 // A route is a list of waypoints, joined by straight legs. Its clearance is the least distance of
 // any cell that it touches.
 import ./chart { Chart }
+import ./clearances { is_clearance, is_right_clearance, is_safe_up_to, is_tightest, route_cells }
 import ./geometry { Spot }
 import ./legs { cells_of_leg }
 import ./soundings { Nearest, Probe, batch_size, nearest_to, safe_among }
@@ -18,14 +19,38 @@ fn each_stretch<E>(waypoints: Waypoints, visit: fn(Int, [Spot]) fails E) {
   visit(0, waypoints[..1])
   var place = 1
   for leg in 1..waypoints.size {
-    for stretch in cells_of_leg(waypoints[leg - 1], waypoints[leg]).chunks(batch_size) {
+    invariant place == route_cells(waypoints[..leg]).size
+
+    cells = cells_of_leg(waypoints[leg - 1], waypoints[leg])
+    spec first_place = place
+    proof clearances.a_leg_has_its_place(waypoints, leg)
+    for start in 0..cells.size by batch_size {
+      invariant place == first_place + min(start, cells.size)
+
+      stretch = cells[start..].first_items(batch_size)
+      prove place + stretch.size <= route_cells(waypoints).size
+      prove every offset, spot in stretch { spot == route_cells(waypoints)[place + offset] }
       visit(place, stretch)
       place += stretch.size
     }
   }
+
+  prove place == route_cells(waypoints).size
 }
 
 pub fn clearance(edit sea: Chart, waypoints: Waypoints) -> Clearance {
+  claim if succeeds { sea.is_same_as(old sea) }
+  claim if succeeds and sea.is_faithful() and sea.lists_edges() {
+    is_clearance(sea.whole(), route_cells(waypoints), result)
+  }
+
+  // A pilot is never told that a wrong clearance is settled.
+  claim if succeeds and sea.is_faithful() and sea.is_valid() and result.is_settled {
+    is_right_clearance(sea.whole(), waypoints, result.tightest)
+  } by {
+    clearances.a_settled_clearance_is_right(sea.whole(), waypoints, result)
+  }
+
   for waypoint in waypoints { sea.check_has(waypoint) }
 
   tightest = find_tightest(edit sea, waypoints)
@@ -35,30 +60,54 @@ pub fn clearance(edit sea: Chart, waypoints: Waypoints) -> Clearance {
 }
 
 fn find_tightest(edit sea: Chart, waypoints: Waypoints) -> Tightest? {
+  spec route = route_cells(waypoints)
+  spec whole = (old sea).whole()
+  claim if succeeds { sea.is_same_as(old sea) }
+  claim if succeeds and sea.is_faithful() { is_tightest(whole, route, route.size, result) }
+
   var tightest: Tightest? = none
-  each_stretch(
-    waypoints,
-    (first_place, stretch) => for offset, spot in stretch {
+  each_stretch(waypoints, (first_place, stretch) => {
+    invariant sea.is_same_as(old sea)
+    invariant if sea.is_faithful() { is_tightest(whole, route, first_place, tightest) }
+
+    for offset, spot in stretch {
+      invariant sea.is_same_as(old sea)
+      invariant if sea.is_faithful() { is_tightest(whole, route, first_place + offset, tightest) }
+
       nearest = nearest_to(edit sea, spot) else continue
       if tightest is some(held) and held.nearest.distance <= nearest.distance { continue }
       tightest = Tightest { place: first_place + offset, spot, nearest }
-    },
-  )
+    }
+  })
 
   tightest
 }
 
 // A wave may change the route's other cells, so long as none becomes the tightest.
 fn is_threatened(edit sea: Chart, waypoints: Waypoints, tightest: Tightest) -> Bool {
-  var has_threat = false
-  each_stretch(waypoints, (first_place, stretch) => if not has_threat {
-    probes = List.filled_by(stretch.size, offset => {
-      // An earlier cell would take over by a tie.
-      is_earlier = first_place + offset < tightest.place
-      Probe { spot: stretch[offset], distance: tightest.nearest.distance + Int(is_earlier) }
-    })
+  spec route = route_cells(waypoints)
+  spec whole = (old sea).whole()
+  claim if succeeds { sea.is_same_as(old sea) }
+  claim if succeeds and sea.is_faithful() and sea.lists_edges() {
+    result == not is_safe_up_to(whole, route, route.size, tightest)
+  }
 
-    has_threat = safe_among(edit sea, probes).size < probes.size
+  var has_threat = false
+  each_stretch(waypoints, (first_place, stretch) => {
+    invariant sea.is_same_as(old sea)
+    invariant if sea.is_faithful() and sea.lists_edges() {
+      has_threat == not is_safe_up_to(whole, route, first_place, tightest)
+    }
+
+    if not has_threat {
+      probes = List.filled_by(stretch.size, offset => {
+        // An earlier cell would take over by a tie.
+        is_earlier = first_place + offset < tightest.place
+        Probe { spot: stretch[offset], distance: tightest.nearest.distance + Int(is_earlier) }
+      })
+
+      has_threat = safe_among(edit sea, probes).size < probes.size
+    }
   })
 
   has_threat
