@@ -1,11 +1,12 @@
 // What a route's clearance has to be, and why a settled one can be trusted. Nothing here is built
 // into the program.
-import ./exactness { is_out_of_reach, is_settled }
+import ./exactness { is_out_of_reach, is_settled, stays_at_least }
 import ./geometry { Spot }
 import ./legs { cells_of_leg, touches }
 import ./routes { Clearance, Tightest }
 import ./soundings { answer_at, is_right }
 import ./soundness { is_sound, steps }
+import ./stepping { leads_to }
 import ./waves { Patch }
 
 pub spec fn is_on_route(waypoints: [Spot], cell: Spot) -> Bool {
@@ -122,5 +123,42 @@ proof fn nothing_is_hidden(whole: Patch, spot: Spot, distance: Int) {
     if whole.is_shoal(shoal) { steps(spot, shoal) >= distance }
   } by {
     if steps(shoal, spot) < distance { exactness.a_shoal_is_noticed(whole, shoal, spot, distance) }
+  }
+}
+
+// After any more steps of the waves, the same query gives the same settled answer.
+pub proof fn a_settled_clearance_lasts(
+  whole: Patch,
+  later: Patch,
+  count: Int,
+  route: [Spot],
+  found: Clearance,
+  found_later: Clearance,
+) {
+  require is_sound(whole), leads_to(whole, later, whole.area, count)
+  require is_clearance(whole, route, found),
+    found.is_settled,
+    is_clearance(later, route, found_later)
+  claim found_later == found
+
+  if is_settled(whole) {
+    exactness.a_settled_patch_stays_so(whole, later, whole.area, count)
+  }
+
+  if found.tightest is some(tightest) and whole.at(tightest.spot) is some(cell) {
+    prove is_safe_up_to(whole, route, route.size, tightest)
+    exactness.an_unthreatened_answer_lasts(whole, later, whole.area, count, tightest.spot, cell)
+    prove every place in 0..route.size {
+      stays_at_least(later, route[place], bar(tightest, place))
+    } by {
+      exactness.a_lower_bound_lasts(
+        whole,
+        later,
+        whole.area,
+        count,
+        route[place],
+        bar(tightest, place),
+      )
+    }
   }
 }

@@ -119,6 +119,13 @@ proof fn the_named_shoal_is_there(patch: Patch, spot: Spot, cell: Cell) {
   }
 }
 
+// The spot has nothing smaller than `distance`, and no wave could bring it that.
+pub spec fn stays_at_least(patch: Patch, spot: Spot, distance: Int) -> Bool {
+  patch.area.has(spot)
+    and is_out_of_reach(patch, spot, distance)
+    and not (patch.at(spot) is some(cell) and cell.distance < distance)
+}
+
 // However the pending work goes on, the answer keeps its shoal and distance, and stays
 // unthreatened.
 pub proof fn an_unthreatened_answer_lasts(
@@ -134,28 +141,57 @@ pub proof fn an_unthreatened_answer_lasts(
   claim gives(later, spot, cell) and is_out_of_reach(later, spot, cell.distance)
   decreases count
 
+  a_lower_bound_lasts(patch, later, within, count, spot, cell.distance)
   prove every before: Patch, edge: Spot {
     if count > 0 and is_step(before, later, edge) and leads_to(patch, before, within, count - 1) {
-      gives(later, spot, cell) and is_out_of_reach(later, spot, cell.distance)
+      gives(later, spot, cell)
     }
   } by {
     an_unthreatened_answer_lasts(patch, before, within, count - 1, spot, cell)
-    steps_keep_soundness(patch, before, within, count - 1)
-    a_step_keeps_an_answer(before, later, edge, spot, cell)
   }
 }
 
-proof fn a_step_keeps_an_answer(before: Patch, after: Patch, edge: Spot, spot: Spot, cell: Cell) {
-  require is_sound(before), is_step(before, after, edge)
-  require gives(before, spot, cell), is_out_of_reach(before, spot, cell.distance)
-  claim gives(after, spot, cell) and is_out_of_reach(after, spot, cell.distance)
+pub proof fn a_lower_bound_lasts(
+  patch: Patch,
+  later: Patch,
+  within: Area,
+  count: Int,
+  spot: Spot,
+  distance: Int,
+) {
+  require is_sound(patch),
+    stays_at_least(patch, spot, distance),
+    leads_to(patch, later, within, count)
+  claim stays_at_least(later, spot, distance)
+  decreases count
+
+  prove every before: Patch, edge: Spot {
+    if count > 0 and is_step(before, later, edge) and leads_to(patch, before, within, count - 1) {
+      stays_at_least(later, spot, distance)
+    }
+  } by {
+    a_lower_bound_lasts(patch, before, within, count - 1, spot, distance)
+    steps_keep_soundness(patch, before, within, count - 1)
+    a_step_keeps_a_lower_bound(before, later, edge, spot, distance)
+  }
+}
+
+proof fn a_step_keeps_a_lower_bound(
+  before: Patch,
+  after: Patch,
+  edge: Spot,
+  spot: Spot,
+  distance: Int,
+) {
+  require is_sound(before), is_step(before, after, edge), stays_at_least(before, spot, distance)
+  claim stays_at_least(after, spot, distance)
 
   // A clearing step sets resting cells spreading again, but none of them could improve this one.
   prove every from: Spot {
-    if before.at(from) is some(source) { source.distance + steps(from, spot) >= cell.distance }
+    if before.at(from) is some(source) { source.distance + steps(from, spot) >= distance }
   } by {
-    if before.at(from) is some(source) and source.distance + steps(from, spot) < cell.distance {
-      a_cell_is_noticed(before, from, source, spot, cell.distance)
+    if before.at(from) is some(source) and source.distance + steps(from, spot) < distance {
+      a_cell_is_noticed(before, from, source, spot, distance)
     }
   }
 }
