@@ -71,6 +71,11 @@ fn read_areas(file: cli.FileOrDash) -> List<Area> {
 fn say(line: Str) { io.write_stdout("{line}\n") }
 
 fn run_waves(edit sea: Chart, max_steps: Size?, save_every: SaveInterval) {
+  // The chart is only reported as settled once that has been saved.
+  claim before say(_) {
+    after Chart.advance returned _ { Chart.save returned _ }
+  }
+
   var taken = 0
   while not sea.is_settled() and taken != max_steps {
     taken += sea.advance(
@@ -90,7 +95,9 @@ fn edit_chart(
   options: EditOptions,
 ) {
   // A change is never reported until it has been saved.
-  claim before say(_) { Chart.save returned _ }
+  claim before say(_) {
+    Chart.apply returned _ and after Chart.apply returned _ { Chart.save returned _ }
+  }
 
   listed = if options.from is some(file) { read_areas(file) } else { [] }
   var sea = Chart.of(Pager.open_to_write(folder, cache))
@@ -109,6 +116,11 @@ fn show(edit sea: Chart, area: Area) {
 }
 
 fn run(folder: Path, cache: CachePages, command: Command) {
+  // A query never changes the chart.
+  claim if command is :status | :at(_) | :route(_) | :show(_) {
+    Pager.edit_page never called and Pager.commit never called
+  }
+
   match command {
     :create(width, height) => chart.create(folder, Tiling { width, height })
     :add(areas, options) => edit_chart(folder, cache, :add, areas, options)

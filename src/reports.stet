@@ -5,6 +5,9 @@ import ./routes { Clearance }
 import ./soundings { Sounding }
 
 pub fn pending_work(header: Header) -> Text {
+  claim (result == "settled") == header.backlogs.is_empty()
+  claim result == "settled" or result.starts_with("unsettled: ")
+
   if header.backlogs.is_empty() { return "settled" }
 
   backlogs = header.backlogs.values()
@@ -29,6 +32,11 @@ fn no_distance(is_settled: Bool) -> Str {
 }
 
 pub fn sounding(spot: Spot, found: Sounding) -> Text {
+  claim result.ends_with(if found.is_settled { ", settled" } else { ", unsettled" })
+  claim if found.nearest is some(nearest) {
+    result.starts_with("{spot}: distance {nearest.distance}, shoal {nearest.shoal}, ")
+  }
+
   answer = if found.nearest is some(nearest) {
     "{nearest.distance}, shoal {nearest.shoal}"
   } else {
@@ -39,6 +47,11 @@ pub fn sounding(spot: Spot, found: Sounding) -> Text {
 }
 
 pub fn clearance(found: Clearance) -> Text {
+  claim result.ends_with(if found.is_settled { ", settled" } else { ", unsettled" })
+  claim if found.tightest is some(tightest) {
+    result.starts_with("clearance {tightest.nearest.distance} at {tightest.spot}, ")
+  }
+
   answer = if found.tightest is some(tightest) {
     "{tightest.nearest.distance} at {tightest.spot}, shoal {tightest.nearest.shoal}"
   } else {
