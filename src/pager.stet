@@ -211,10 +211,11 @@ pub fn Pager.commit(edit self, take root: List<u8>) {
 fn Pager.slot_size(self) -> Int { @page_size().round_up(disk_block_size) }
 
 fn Pager.retire_unused_slots(edit self) {
-  @slot_count = @file.size().ceil_div(@slot_size())
+  file_size = @file.size()
+  @slot_count = file_size.ceil_div(@slot_size())
   var is_used = List.filled(@slot_count, false)
   for number, stored in @manifest.pages {
-    if stored.slot >= @slot_count { fail Damaged.page(number) }
+    if stored.slot * @slot_size() + @page_size() > file_size { fail Damaged.page(number) }
     is_used[stored.slot] = true
   }
 

@@ -128,3 +128,11 @@ test "create writes over neither file" {
   Fs.files[each("c/manifest", "c/tiles")] = [7]
   expect create("c", 8, []) fails io.Error { reason: :exists, .. }
 }
+
+test "a tiles file that was cut short anywhere stops a writer" {
+  create_ones()
+  size = Fs.files["c/tiles"].size
+  lost = each(1, 7, 8, disk_block_size, size)
+  Fs.files["c/tiles"].truncate(size - lost)
+  expect Pager.open_to_write("c", 2) fails Damaged(_)
+}
