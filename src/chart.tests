@@ -49,3 +49,9 @@ test "an area that leaves the chart is refused before anything changes" {
   expect sea.apply(:add, [harbor, outside]) fails OffChart { spot: Spot { x: 11, y: 6 }, .. }
   expect sea.is_settled()
 }
+
+test "a manifest that isn't a chart's is reported" {
+  header = bytes.encode(Header { tiling: Tiling { width: 5, height: 5, tile_side: 2 } })
+  if each(true, false) { pager.create("c", 8, header) } else { pager.create("c", 32, [0xff]) }
+  expect Chart.of(Pager.open_to_read("c", 1)) fails Damaged.manifest
+}

@@ -71,6 +71,11 @@ fn read_areas(file: cli.FileOrDash) -> List<Area> {
 fn say(line: Str) { io.write_stdout("{line}\n") }
 
 fn run_waves(edit sea: Chart, max_steps: Size?, save_every: SaveInterval) {
+  // A kill loses at most `save_every` steps.
+  claim before Chart.advance(_, steps) {
+    steps <= save_every and after Chart.advance returned _ { Chart.save returned _ }
+  }
+
   // The chart is only reported as settled once that has been saved.
   claim before say(_) {
     after Chart.advance returned _ { Chart.save returned _ }

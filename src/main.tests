@@ -4,6 +4,7 @@ import server/scenarios {
   CommandResult, check_all_or_nothing, check_concurrent, main_host, power_loss, read_file_bytes,
   run_command, write_file,
 }
+import ./cells
 import ./model { fresh_distance }
 
 // Runs a test's commands on a machine that has an empty chart, c, of two tiles.
@@ -96,6 +97,28 @@ test "damage is reported" with scenarios {
     contents[20] ^= 1
     write_file(name, contents)
     expect run_command("c settle") == failure(3, message)
+  })
+}
+
+test "a wave that meets a damaged tile keeps what it saved, and other tiles still answer"
+    with scenarios {
+  scenarios.run(main, autostart: false, () => {
+    _ = output("c create 130 1")
+    _ = output("c add 129,0")
+
+    // The last tile is the only one that starts with a distance of 1.
+    var contents = read_file_bytes("c/tiles") else panic("the chart has this file")
+    for start in 0..contents.size by 64 * 64 * 8 {
+      if cells.unpack(contents.load_le64(start))?.distance == 1 { contents[start] ^= 4 }
+    }
+
+    write_file("c/tiles", contents)
+    damage = failure(3, "tile 2 of the chart is damaged")
+    expect run_command("c add 0,0 --save-every 10{each("", " --steps 500")}")
+      == CommandResult { ..damage, stdout: "added 1 shoal\n" }
+    expect output("c at 60,0 61,0")
+      == "60,0: distance 60, shoal 0,0, settled\n61,0: distance 68, shoal 129,0, unsettled\n"
+    expect run_command("c {each("at 128,0", "route 0,0 129,0", "show", "settle")}") == damage
   })
 }
 

@@ -136,3 +136,26 @@ test "a tiles file that was cut short anywhere stops a writer" {
   Fs.files["c/tiles"].truncate(size - lost)
   expect Pager.open_to_write("c", 2) fails Damaged(_)
 }
+
+test "a change to any byte of the manifest is reported" {
+  create_ones()
+  for at in 0..Fs.files["c/manifest"].size {
+    Fs.files["c/manifest"][at] ^= 1
+    expect saved_fillings() fails Damaged.manifest
+    Fs.files["c/manifest"][at] ^= 1
+  }
+}
+
+test "pages from an older commit are reported" {
+  create_ones()
+  older = copy Fs.files["c/tiles"]
+  for version in u8(2)..=3 { write_all(version) }
+  Fs.files["c/tiles"] = older
+  expect saved_fillings() fails Damaged.page(0)
+}
+
+test "no two pages share a disk block, so a torn write can't reach a saved one" {
+  create_ones()
+  expect Fs.files["c/tiles"].chunks(4096).map(block => block.count(byte => byte == 1))
+    == [8, 8, 8, 8]
+}

@@ -20,3 +20,15 @@ test "the largest chart's last tile ends at its corner" {
   expect last == 1024 * 1024 - 1
   expect tiling.area_of(last) == Area { left: 65_472, top: 65_472, right: 65_535, bottom: 65_535 }
 }
+
+// A checksum can't tell if these change, and old charts would then give wrong answers.
+test "saved charts number their tiles and cells row by row, with the low byte first" {
+  tiling = Tiling { width: 130, height: 70 }
+  spot = Spot { x: 3, y: 66 }
+  expect tiling.tile_at(spot) == 3 and tiling.position_of(spot) == 131
+
+  var page = List.filled(tiling.page_size(), u8(0))
+  put_cell(edit page, 131, Cell { nearest: Spot { x: 1, y: 66 }, distance: 2, state: :resting })
+  put_cell(edit page, 132, Cell { nearest: Spot { x: 1, y: 66 }, distance: 3, state: :clearing })
+  expect page[1048..1064] == [9, 0, 0, 0, 1, 0, 66, 0, 15, 0, 0, 0, 1, 0, 66, 0]
+}
