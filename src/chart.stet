@@ -229,7 +229,6 @@ pub fn Chart.advance(edit self, max_steps: Int) -> Size {
   var queue = Heap.of(@header.backlogs.filter_map((tile, _) => @turn_of(tile)), (a, b) => a < b)
   var taken = 0
   while taken < max_steps {
-    invariant @header.tiling == old @header.tiling and 0 <= taken <= max(max_steps, 0)
     invariant if @is_faithful() {
       (old self).is_faithful()
         and leads_to((old self).whole(), @whole(), @whole().area, taken)
@@ -245,6 +244,8 @@ pub fn Chart.advance(edit self, max_steps: Int) -> Size {
     var patch = @load(area.widened(step_reach, @header.tiling.bounds()))
     state: State = if turn.is_spreading { :spreading } else { :clearing }
     spec before = @whole()
+
+    // The margin is what makes the patch's steps those of the whole chart.
     prove has_margin(patch.area, area, before.area)
     count = patch.advance(area, state, max_steps - taken)
     changed = @store(patch)
@@ -282,7 +283,6 @@ pub fn Chart.load(edit self, area: Area) -> Patch {
   var patch = Patch.empty(area)
   pieces = layout.pieces(area)
   for done, piece in pieces {
-    invariant @is_same_as(old self) and patch.area == area
     invariant every spot: Spot {
       if @is_faithful() and pieces[..done].any(earlier => earlier.area.has(spot)) {
         patch.at(spot) == (old self).whole().at(spot)
@@ -307,11 +307,6 @@ fn Chart.store(edit self, patch: Patch) -> List<Int> {
   var changed = List<Int>()
   pieces = @header.tiling.pieces(patch.area)
   for done, piece in pieces {
-    invariant @header.tiling == old @header.tiling
-    invariant if @is_faithful() {
-      (old self).is_faithful() and (@lists_edges() or not (old self).lists_edges())
-    }
-
     invariant every spot: Spot {
       if @is_faithful() {
         is_done = pieces[..done].any(earlier => earlier.area.has(spot))
@@ -352,12 +347,6 @@ fn Chart.store_piece(edit self, patch: Patch, piece: Piece) -> Bool {
   }
 
   @pager.edit_page(piece.tile, (edit page) => write_cells(layout, edit page, piece.area, patch))
-  prove if @is_faithful() { (old self).is_faithful() }
-  prove every number: Int {
-    if number != piece.tile {
-      @pager.contents.page(number) == (old @pager).contents.page(number)
-    }
-  }
 
   prove every spot: Spot {
     if layout.is_in(spot, piece.tile) { layout.is_in_one_tile(piece.area.including(spot)) }
@@ -400,13 +389,6 @@ pub fn Chart.tiles_with_edges_near(self, area: Area, distance: Int) -> List<Int>
         and cell.threatens(steps(edge, spot), distance) {
       result.has(@header.tiling.tile_at(edge))
     }
-  } by {
-    tile = @header.tiling.tile_at(edge)
-    prove @header.tiling.is_in(edge, tile)
-    prove sums_up(@header.backlogs.get(tile), @header.tiling, @whole(), tile)
-    prove edge_distance(@whole(), edge) is some(least) and least + steps(edge, spot) <= distance
-    prove @header.backlogs.get(tile) is some(backlog)
-      and backlog.least_distance + steps(edge, spot) <= distance
   }
 
   var near = List<Int>()

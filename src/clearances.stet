@@ -42,18 +42,6 @@ pub proof fn a_leg_has_its_place(waypoints: [Spot], leg: Int) {
   claim route_cells(waypoints[..leg + 1])
     == route_cells(waypoints[..leg]) + cells_of_leg(waypoints[leg - 1], waypoints[leg])
   claim route_cells(waypoints[..leg + 1]).is_prefix_of(route_cells(waypoints))
-
-  a_route_starts_with_its_first_legs(waypoints, leg + 1)
-}
-
-pub proof fn a_route_starts_with_its_first_legs(waypoints: [Spot], count: Int) {
-  require 1 <= count <= waypoints.size
-  claim route_cells(waypoints[..count]).is_prefix_of(route_cells(waypoints))
-  decreases waypoints.size
-
-  if count < waypoints.size {
-    a_route_starts_with_its_first_legs(waypoints[..waypoints.size - 1], count)
-  }
 }
 
 // What a cell has to get below, to take over from the tightest one. An earlier cell wins a tie.
@@ -99,7 +87,6 @@ pub proof fn a_settled_clearance_is_right(whole: Patch, waypoints: [Spot], found
   route = route_cells(waypoints)
   prove route.has(waypoints[0])
   if found.tightest is some(tightest) {
-    prove is_safe_up_to(whole, route, route.size, tightest)
     if whole.at(tightest.spot) is some(cell) {
       exactness.an_unthreatened_answer_is_exact(whole, tightest.spot, cell)
     }

@@ -31,9 +31,7 @@ pub fn edit_cells(edit patch: Patch, change: Change, areas: [Area]) -> Int {
   claim is_edited(old patch, patch, change, areas)
 
   var changed = 0
-  for done, area in areas {
-    invariant is_edited(old patch, patch, change, areas[..done])
-
+  for area in areas {
     spec before = patch
     spots = area.spots()
     for visited, spot in spots {

@@ -55,8 +55,6 @@ pub fn Area.spots(self) -> List<Spot> {
 
   var spots = List<Spot>()
   for y in @top..=@bottom {
-    invariant every spot: Spot { spots.has(spot) == (@has(spot) and spot.y < y) }
-
     for x in @left..=@right {
       invariant every spot: Spot {
         spots.has(spot) == (@has(spot) and (spot.y, spot.x) < (y, x))

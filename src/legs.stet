@@ -30,26 +30,24 @@ pub proof fn a_ship_is_only_in_touched_cells(
   require 2 * size_of((from.y - cell.y) * length + (to.y - from.y) * sailed) <= length
   claim touches(from, to, cell)
 
+  // The same holds of both directions.
   a_ship_is_between_the_ends(from.x, to.x, sailed, length, cell.x)
   a_ship_is_between_the_ends(from.y, to.y, sailed, length, cell.y)
 
   (run, rise) = (to.x - from.x, to.y - from.y)
   across = (from.x - cell.x) * length + run * sailed
   down = (from.y - cell.y) * length + rise * sailed
-  offset = (cell.x - from.x) * rise - (cell.y - from.y) * run
-  prove offset * length == down * run - across * rise
+
+  // The cell's offset from the line comes only from where the ship is within the cell.
+  prove ((cell.x - from.x) * rise - (cell.y - from.y) * run) * length == down * run - across * rise
   a_product_is_small(across, rise, length)
   a_product_is_small(down, run, length)
-  prove 2 * size_of(offset) * length <= (size_of(run) + size_of(rise)) * length
-  scaling_keeps_order(size_of(run) + size_of(rise), 2 * size_of(offset), length)
 }
 
 proof fn a_ship_is_between_the_ends(from: Int, to: Int, sailed: Int, length: Int, at: Int) {
   require 0 <= sailed <= length, length > 0
   require 2 * size_of((from - at) * length + (to - from) * sailed) <= length
   claim min(from, to) <= at <= max(from, to)
-
-  cases from <= to
 }
 
 proof fn a_product_is_small(a: Int, b: Int, limit: Int) {

@@ -1,8 +1,8 @@
 // Why the waves can run on one tile and its margin, and not on the whole chart. Nothing here is
 // built into the program.
 import ./geometry { Area, Spot }
-import ./soundness { is_supported_in, steps }
-import ./stepping { is_step, leads_to, one_more_step }
+import ./soundness { steps }
+import ./stepping { is_step, leads_to }
 import ./waves { Patch, same_cells_make_the_same_patch }
 
 // The piece is a copy of part of the whole.
@@ -61,12 +61,6 @@ proof fn a_step_of_a_piece_steps_the_whole(
   require has_margin(before.area, within, whole.area), within.has(edge)
   require is_step(before, after, edge)
   claim is_step(with_piece(whole, before), with_piece(whole, after), edge)
-
-  prove every spot: Spot {
-    if steps(edge, spot) == 1 and before.at(spot) is some(cell) {
-      is_supported_in(before, spot, cell) == is_supported_in(with_piece(whole, before), spot, cell)
-    }
-  }
 }
 
 // To copy a piece out, step it and write it back is to take those steps on the whole.
@@ -97,13 +91,5 @@ pub proof fn steps_of_a_piece_step_the_whole(
     steps_of_a_piece_step_the_whole(whole, piece, before, within, count - 1)
     stepping.steps_keep_soundness(piece, before, within, count - 1)
     a_step_of_a_piece_steps_the_whole(whole, before, stepped, within, edge)
-    one_more_step(
-      whole,
-      with_piece(whole, before),
-      with_piece(whole, stepped),
-      whole.area,
-      count - 1,
-      edge,
-    )
   }
 }

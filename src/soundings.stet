@@ -85,7 +85,6 @@ pub fn sound(edit sea: Chart, spots: [Spot]) -> List<Sounding> {
   var soundings = List<Sounding>()
   for start in 0..spots.size by batch_size {
     invariant sea.is_same_as(old sea) and soundings.size == min(start, spots.size)
-    invariant are_soundings(sea, spots[..soundings.size], soundings)
 
     soundings.append(sound_batch(edit sea, spots[start..].first_items(batch_size)))
   }
@@ -241,7 +240,6 @@ fn drop_threatened(edit probes: List<Probe>, edges: [Edge], around: Area, farthe
   }
 
   for done, edge in edges {
-    invariant is_selection(probes, old probes)
     invariant every probe in old probes {
       probes.has(probe) == not edges[..done].any(earlier => is_threat(earlier, probe))
     }

@@ -57,7 +57,6 @@ proof fn a_step_spares_other_cells(settled: Patch, before: Patch, after: Patch, 
   require is_spared(settled, before), is_step(before, after, edge)
   claim is_spared(settled, after)
 
-  a_step_keeps_soundness(before, after, edge)
   prove every spot: Spot {
     if settled.at(spot) is some(cell) and before.is_shoal(cell.nearest) and cell.distance > 0 {
       is_supported_in(before, spot, cell)

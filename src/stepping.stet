@@ -55,18 +55,6 @@ pub spec fn leads_to(first: Patch, last: Patch, within: Area, count: Int) -> Boo
   }
 }
 
-pub proof fn one_more_step(
-  first: Patch,
-  before: Patch,
-  last: Patch,
-  within: Area,
-  count: Int,
-  edge: Spot,
-) {
-  require leads_to(first, before, within, count), within.has(edge), is_step(before, last, edge)
-  claim leads_to(first, last, within, count + 1)
-}
-
 pub proof fn runs_of_steps_join(
   first: Patch,
   middle: Patch,
@@ -88,7 +76,6 @@ pub proof fn runs_of_steps_join(
     }
   } by {
     runs_of_steps_join(first, middle, before, within, count, more - 1)
-    one_more_step(first, before, last, within, count + more - 1, edge)
   }
 }
 

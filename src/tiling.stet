@@ -64,12 +64,6 @@ pub fn Tiling.pieces(self, area: Area) -> List<Piece> {
 
   var pieces = List<Piece>()
   for row in area.top / @tile_side..=area.bottom / @tile_side {
-    invariant every spot: Spot {
-      if area.has(spot) and spot.y / @tile_side < row {
-        pieces.any(piece => piece.tile == @tile_at(spot))
-      }
-    }
-
     for column in area.left / @tile_side..=area.right / @tile_side {
       invariant every spot: Spot {
         if area.has(spot) and (spot.y / @tile_side, spot.x / @tile_side) < (row, column) {
@@ -106,9 +100,6 @@ pub proof fn a_tile_is_one_square(tiling: Tiling, area: Area, spot: Spot, tile: 
   require tiling.is_in_one_tile(area), tiling.is_in(Spot { x: area.left, y: area.top }, tile)
   require tiling.is_in(spot, tile)
   claim tiling.is_in_one_tile(area.including(spot))
-
-  prove spot.x / tiling.tile_side == area.left / tiling.tile_side
-  prove spot.y / tiling.tile_side == area.top / tiling.tile_side
 }
 
 pub proof fn each_spot_has_a_place_of_its_own(tiling: Tiling, a: Spot, b: Spot) {

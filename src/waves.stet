@@ -1,8 +1,8 @@
 // The rules of the waves, on a rectangle of cells in memory.
 import ./cells { Cell, State }
 import ./geometry { Area, Spot }
-import ./soundness { has_same_shoals, is_sound, is_supported_in }
 import ./locality { has_margin, is_piece_of, with_piece }
+import ./soundness { has_same_shoals, is_sound, is_supported_in }
 import ./sparing
 import ./stepping { is_cleared, is_spread, is_step, leads_to }
 
@@ -210,6 +210,7 @@ pub fn Patch.advance(edit self, within: Area, state: State, max_steps: Int) -> S
 
   var taken = 0
   while taken < max_steps {
+    // Whatever order the queue gives, the patch only ever moves by whole steps.
     invariant leads_to(old self, self, within, taken)
     invariant every entry in queue.first.items() { within.has(entry.spot) }
     invariant every entry in queue.reached.items() { within.has(entry.spot) }
@@ -218,9 +219,7 @@ pub fn Patch.advance(edit self, within: Area, state: State, max_steps: Int) -> S
 
     // A cell can be queued more than once.
     if not (@at(spot) is some(cell) and cell.state == state) { continue }
-    spec before = self
     @step(spot)
-    proof stepping.one_more_step(old self, before, self, within, taken, spot)
     taken += 1
 
     for side in within.neighbors(spot) {
