@@ -55,18 +55,28 @@ In one run on a chart of 8,192 by 8,192, loading 20,000 shoals took 9 s and 140 
 
 ## What's proved, and what's tested
 
-Proved, for a chart that's held in memory as one piece, and any order of additions, dredgings and wave steps (src/waves.stet, src/soundness.stet and src/exactness.stet):
-- Once no wave is left, every cell has the distance that a fresh calculation gives, and names a shoal that's really at that distance.
-- While waves are under way, the same holds for any cell with a distance that no edge threatens.
-- Adding or dredging changes just that one shoal, and the waves never make or remove any.
-- A spreading step changes a neighbor only if that had no distance, or a larger one.
+These are proved of the code that runs over tiles, for any size of chart and tile, and any order of additions, dredgings and wave steps:
+- **A spot's settled answer is right.** It has the distance that a fresh calculation gives, and names a shoal that's really at that distance. A settled `none` means that the chart has no shoals (src/soundings.stet).
+- **A route's settled clearance is right.** No shoal is nearer than that to any cell that the route touches, and the spot that's named is on the route, at that distance from its shoal (src/routes.stet and src/clearances.stet). A leg has every cell that its line touches, even at a corner, and no others (src/legs.stet).
+- **Pending work never changes a settled answer,** nor the spot or shoal that it names, and never makes it unsettled again. A later `add` or `dredge` may.
+- **An answer is unsettled only if a wave's edge threatens it,** or it has no distance and some wave is left. So once none is left, every answer is settled. Skipping far tiles and edges misses no threat, and the header lists just the tiles that have edges (src/chart.stet).
+- **Running the waves a tile at a time is the same as taking those steps on the whole chart.** A step changes only a cell and its neighbors, and depends on nothing that's more than two steps away (src/stepping.stet and src/locality.stet).
+- **Adding or dredging makes or removes just the shoals that it names,** and the waves never make or remove any (src/edits.stet).
+- **A wave stops at cells that it can't improve or invalidate.** A spreading step changes a neighbor only if that had no distance, or a larger one. A clearing step marks a neighbor for clearing only if that's farther out, and has no other way to its shoal. When shoals are dredged from a settled chart, no cell whose own shoal is still there is cleared, or gets another shoal or distance, even for a while (src/sparing.stet).
 
-Also proved: a cell reads back from its 8 bytes, and a save syncs the tiles after its last write to them and before it replaces the manifest.
+**Those proofs stop at the pages.** They suppose that a page reads back as it was last written, and that a command starts from a new chart or from one that an earlier command saved. That the cache and the files do this, even after a restart, is only tested. The proofs are about calls that return, and say nothing of one that fails or panics.
+
+Also proved:
+- A cell reads back from its 8 bytes, and the header from its encoding.
+- The line for a spot or a route ends in `settled` or `unsettled` as its answer is, and has that answer's distance.
+- An edit is saved before it's reported. The waves are saved every `--save-every` steps, and before they're reported. A query never edits a page or saves.
+- A save syncs the tiles after its last write to them, and before it replaces the manifest.
 
 Only tested:
-- That the waves finish, and that dredging clears just the cells that depended on the shoal.
-- That running the waves over tiles gives those same answers, and that a query finds every edge that threatens it. Generated histories are compared with a fresh calculation.
-- Routes: which cells they touch, their clearance, and when that's settled.
-- Kills, power cuts, failing disks and commands that overlap, in simulation. test/kills.sh also kills the built program.
+- That the waves finish, and that a wave visits no more cells than it has to. Generated histories are compared with a fresh calculation, on tiles of 1 to 5 cells and across the seams of 64-cell ones.
+- The order of the cells along a leg, which decides which of several equally tight ones is named.
+- Reading the command line and handing each answer to its line, the drawing that `show` makes with its `?` marks, and the counts of shoals and of pending cells.
+- Kills, power cuts, failing disks and commands that overlap, in simulation. test/kills.sh also kills the built program, and checks spots and routes after each kill.
+- That damage is reported, for changed bytes, a short file and pages from an older save.
 
-Checked at run time: the manifest and each tile, against their checksums, whenever they're read from the disk.
+Checked at run time: the manifest and each tile, against their checksums, whenever they're read from the disk, and that `tiles` is long enough, whenever a writer opens it.
