@@ -70,10 +70,10 @@ Also proved:
 - A cell reads back from its 8 bytes, and the header from its encoding.
 - The line for a spot or a route ends in `settled` or `unsettled` as its answer is, and has that answer's distance.
 - An edit is saved before it's reported. The waves are saved every `--save-every` steps, and before they're reported. A query never edits a page or saves.
-- A save syncs the tiles after its last write to them, and before it replaces the manifest.
+- A save commits the chart's header and replaces the manifest. It syncs the tiles before that, and after its last write to them.
 
 Only tested:
-- That the waves finish, and that a wave visits no more cells than it has to. Generated histories are compared with a fresh calculation, on tiles of 1 to 5 cells and across the seams of 64-cell ones.
+- That the waves move on and finish, and that a wave visits no more cells than it has to. Generated histories are compared with a fresh calculation, on tiles of 1 to 5 cells and across the seams of 64-cell ones.
 - The order of the cells along a leg, which decides which of several equally tight ones is named.
 - Reading the command line and handing each answer to its line, the drawing that `show` makes with its `?` marks, and the counts of shoals and of pending cells.
 - Kills, power cuts, failing disks and commands that overlap, in simulation. test/kills.sh also kills the built program, and checks spots and routes after each kill.

@@ -119,6 +119,9 @@ pub fn Chart.of(take pages: Pager) -> Chart {
 
 pub fn Chart.save(edit self) {
   claim if succeeds { @is_same_as(old self) }
+  claim if succeeds {
+    any Pager.commit(_, root) returned _ { bytes.spells(root, @header) }
+  }
 
   @pager.commit(bytes.encode(@header))
 }

@@ -192,6 +192,7 @@ pub fn Pager.commit(edit self, take root: List<u8>) {
   // The manifest is only replaced once the pages that it names are on the disk.
   claim before io.save(_, _) { io.File.sync returned _ }
   claim before io.File.write_at(_, _, _) { io.File.sync never called }
+  claim if succeeds { io.save returned _ }
 
   for _ in 0..@cache.size() {
     (number, page) = @cache.pop_oldest() else panic("the cache has as many pages as it says")
