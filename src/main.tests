@@ -2,7 +2,7 @@
 import tasks
 import server/scenarios {
   CommandResult, check_all_or_nothing, check_concurrent, main_host, power_loss, read_file_bytes,
-  run_command, write_file,
+  run_command, set_disk_fault, write_file,
 }
 import ./cells
 import ./model { fresh_distance }
@@ -239,6 +239,20 @@ test "whatever fails during a wave, answers are right or marked, and it resumes"
     _ = output("c settle")
     power_loss()
     expect_settled(shoals)
+  })
+}
+
+test "a change that's made again after a failed sync survives a power cut" with scenarios {
+  with_chart(() => {
+    // The first sync is the folder's, and the second is that of the new tile.
+    set_disk_fault(:error_after(1))
+    expect run_command("c add 0,0") == failure(1, `"c/tiles": the system reported an error`)
+    set_disk_fault(:ok)
+
+    expect output("c add 0,0 --steps 0").starts_with("added 1 shoal\n")
+    power_loss()
+    expect run_command("c at 0,0")
+      == CommandResult { stdout: "0,0: distance 0, shoal 0,0, settled\n" }
   })
 }
 
