@@ -159,3 +159,85 @@ test "no two pages share a disk block, so a torn write can't reach a saved one" 
   expect Fs.files["c/tiles"].chunks(4096).map(block => block.count(byte => byte == 1))
     == [8, 8, 8, 8]
 }
+
+// What goes wrong for one writer. The numbers count the syncs or changes that work first.
+type Mishap = nothing | failed_sync(Syncs) | failed_change(Changes) | full_disk | no_commit
+type Syncs = Int where 0 <= it < 4
+type Changes = Int where 0 <= it < 10
+
+type Event = write(List<PageNumber>, Mishap) | open_reader | close_reader | drop_cache | power_cut
+type Events = List<Event> where it.size <= 12
+
+// Returns whether the commit was reported.
+fn write_despite(mishap: Mishap, numbers: [PageNumber], byte: u8) -> Bool {
+  free_bytes = Fs.free_bytes
+  match mishap {
+    :failed_sync(good) => Fs.syncs_before_failure = good
+    :failed_change(good) => Fs.failing_changes = [good]
+    :full_disk => Fs.free_bytes = 4
+    :nothing | :no_commit => {}
+  }
+
+  is_reported = {
+    var pager = Pager.open_to_write("c", 1)
+    for number in numbers { pager.fill(number, byte) }
+    if mishap is not :no_commit { pager.commit([byte]) }
+    mishap is not :no_commit
+  } catch io.Error(_) {
+    false
+  }
+
+  Fs.syncs_before_failure = none
+  Fs.failing_changes = []
+  Fs.free_bytes = free_bytes
+  is_reported
+}
+
+// A commit that was reported has to last, and each reader has to keep the one that it opened.
+fn check_history(events: [Event]) {
+  create("c", 8, [0])
+  var saved = List.filled(4, u8(0)), readers = List<(Pager, List<u8>)>()
+  for index, event in events + [:power_cut] {
+    match event {
+      :write(numbers, mishap) => {
+        byte = u8(index + 1)
+        wanted = List.filled_by(4, number => if numbers.has(number) { byte } else { saved[number] })
+        is_reported = write_despite(mishap, numbers, byte)
+        expect is_reported or mishap is not :nothing
+
+        // A commit that failed may still have been made.
+        if is_reported or saved_fillings() == wanted { saved = wanted }
+      }
+      :open_reader => readers.push((Pager.open_to_read("c", 1), saved))
+      :close_reader => _ = readers.pop()
+      :drop_cache => Disk.drop_cache()
+      :power_cut => {
+        readers.clear()
+        Disk.restart(index)
+      }
+    }
+
+    expect saved_fillings() == saved
+    for edit reader in readers { expect reader.0.fillings() == reader.1 }
+  }
+}
+
+test "whatever earlier writers met, a reported commit lasts" (events: Events) {
+  check_history(events)
+}
+
+test "space that a failed writer took is safe to reuse, even if a reader was there" {
+  mishap: Mishap =
+    each(:failed_sync(each(0..4)), :failed_change(each(0..10)), :full_disk, :no_commit)
+  all: List<PageNumber> = [0, 1, 2, 3]
+
+  check_history([
+    :write(all, :nothing),
+    :write([0], :nothing),
+    each(:open_reader, :drop_cache),
+    :write(all, mishap),
+    :write([2], :nothing),
+    :close_reader,
+    :write(all, :nothing),
+  ])
+}
