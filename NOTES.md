@@ -22,5 +22,5 @@
 - Adding a shoal that's there, or dredging deep water, isn't an error, and isn't counted.
 - One command's areas are changed together or not at all. The change is saved before `added` or `dredged` is printed, so it stands even if the waves are then killed or fail.
 - Queries never move the waves on. `add`, `dredge` and `settle` all resume whatever is pending.
-- A query answers from the last save before it began. While it runs, writers can't reuse space, so `tiles` may grow. That file never shrinks, but its space is reused.
+- A query answers from the last save before it began. While it runs, writers can't reuse space, so `tiles` may grow. Its space is reused, but only what a killed or failed writer added is ever given back.
 - A damaged chart isn't repaired. Commands that don't need the damaged tile still work, unless `tiles` was cut short, which stops every writer.

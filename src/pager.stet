@@ -4,7 +4,8 @@
 // which slot has each page, and holds the caller's *root*, which is whatever else it wants saved.
 //
 // A page that has changed goes to a slot that the manifest doesn't name, and a commit replaces the
-// manifest. So a crash leaves the last commit untouched, and there's nothing to recover.
+// manifest. So a crash leaves the last commit untouched. The next writer only has to cut off any
+// slots that were added after it.
 //
 // Writers take turns, by a lock on the folder. A reader keeps the commit that it opened, and holds
 // a shared lock on `tiles`, which only stops writers from reusing slots. Neither waits for the
@@ -40,7 +41,15 @@ pub NoChart is Shown {
 }
 
 data Stored { slot: Slot, checksum: u32 }
-data Manifest { page_size: PageSize, pages: Map<Int, Stored>, root: List<u8> }
+
+data Manifest {
+  page_size: PageSize,
+  pages: Map<Int, Stored>,
+  root: List<u8>,
+  // How many slots `tiles` had when it was last synced. Older charts don't say.
+  synced_slots: Size? = none,
+}
+
 Manifest is Bytes { is_saved = true }
 
 fn Manifest.sealed(self) -> List<u8> {
@@ -110,7 +119,8 @@ pub fn create(folder: Path, page_size: PageSize, root: [u8]) {
 
   // An empty one is what an interrupted `create` leaves.
   if file.size() > 0 { fail file.error(:exists) }
-  io.save_new("{folder}/manifest", Manifest { page_size, pages: Map(), root: copy root }.sealed())
+  manifest = Manifest { page_size, pages: Map(), root: copy root, synced_slots: 0 }
+  io.save_new("{folder}/manifest", manifest.sealed())
 }
 
 pub fn Pager.open_to_read(folder: Path, cache_pages: CachePages) -> Pager {
@@ -146,6 +156,7 @@ pub fn Pager.open_to_write(folder: Path, cache_pages: CachePages) -> Pager {
     cache_pages,
   }
 
+  pager.cut_off_unsynced_slots()
   pager.retire_unused_slots()
   pager.free_retired_slots()
   pager
@@ -201,6 +212,7 @@ pub fn Pager.commit(edit self, take root: List<u8>) {
   }
 
   @file.sync()
+  @manifest.synced_slots = @slot_count
   @manifest.root = root
   io.save("{@folder}/manifest", @manifest.sealed())
 
@@ -210,6 +222,14 @@ pub fn Pager.commit(edit self, take root: List<u8>) {
 }
 
 fn Pager.slot_size(self) -> Int { @page_size().round_up(disk_block_size) }
+
+// Space that a file gained in a sync that failed stays lost, even if it's written and synced again,
+// until it's cut off. No commit has ever named these slots, so no reader needs them.
+fn Pager.cut_off_unsynced_slots(self) {
+  synced_slots = @manifest.synced_slots else return
+  synced_size = synced_slots * @slot_size()
+  if @file.size() > synced_size { @file.resize(synced_size) }
+}
 
 fn Pager.retire_unused_slots(edit self) {
   file_size = @file.size()

@@ -102,6 +102,22 @@ test "a reader keeps its commit while writers go on, and its slots are reused on
   expect io.read("c/tiles").size == size
 }
 
+test "a reader doesn't wait for a writer, and keeps slots past the last that's in use" {
+  create_ones()
+  write_all(2)
+  var writer = Pager.open_to_write("c", 2)
+  var reader = Pager.open_to_read("c", 1)
+
+  // These go back to the first four slots, which were free before the reader came.
+  for number in 0..4 { writer.fill(number, 3) }
+  writer.commit([3])
+  expect every _, stored in writer.manifest.pages { stored.slot < 4 }
+  _ = take writer
+
+  write_all(4)
+  expect reader.fillings() == [2, 2, 2, 2] and saved_fillings() == [4, 4, 4, 4]
+}
+
 test "writers take turns" {
   create_ones()
   _ = simulate(only: [], () => tasks.map_index(3, _ => {
