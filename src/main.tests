@@ -59,6 +59,15 @@ test "areas can come from a file or standard input" with scenarios {
   })
 }
 
+test "every file of areas is read" with scenarios {
+  with_chart(() => {
+    write_file("north", "1,0\n")
+    write_file("south", "60,2\n")
+    expect output("c add --from north --from south").starts_with("added 2 shoals\n")
+    expect output("c route 0,0 9,0") == "clearance 0 at 1,0, shoal 1,0, settled\n"
+  })
+}
+
 test "a command that's refused changes nothing" with scenarios {
   with_chart(() => {
     expect run_command("c add 1,1 70,0") == failure(2, "70,0 is off the chart, which ends at 69,2")
