@@ -231,6 +231,42 @@ fn expect_settled(shoals: [Spot]) {
   expect agrees(shown, shoals) and not shown.contains("?")
 }
 
+type CoveSpot = Spot where cove.has(it)
+
+// The ways to name an area in a command.
+type Source = operand | first_file | second_file | standard_input
+type Mentions = List<(Source, CoveSpot, CoveSpot)> where 1 <= it.size <= 6
+
+test "an edit changes just the areas that it names, however they're named" (
+  is_adding: Bool,
+  mentions: Mentions,
+) with scenarios {
+  var arguments = if is_adding { "c add" } else { "c dredge" }
+  var lists = Map<Text, Text>()
+  for (source, a, b) in mentions {
+    area = if a == b { "{a}" } else { "{a}:{b}" }
+    if source is :operand {
+      arguments.add(" {area}")
+    } else {
+      name = if source is :standard_input { "-" } else { source.name }
+      arguments.add(" --from {name}")
+      lists.get_or_insert(name, "").add("{area}\n")
+    }
+  }
+
+  with_cove(() => {
+    _ = output(if is_adding { "c dredge {cove}" } else { "c add {cove}" })
+    for name, list in lists {
+      if name != "-" { write_file(name, list) }
+    }
+
+    _ = output(arguments, input: lists.get("-") else "")
+    expect_settled(cove.spots().filter(spot => {
+      is_adding == mentions.any(((_, a, b)) => Area.between(a, b).has(spot))
+    }))
+  })
+}
+
 test "whatever fails during a wave, answers are right or marked, and it resumes" with scenarios {
   set_time_limit(120s)
   middle = Spot { x: 3, y: 1 }
