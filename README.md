@@ -33,7 +33,7 @@ clearance 3 at 8,3, shoal 8,0, settled
 | `shoal CHART …` | What it does |
 |-|-|
 | `create WIDTH HEIGHT` | Makes a chart of open water, up to 65,536 cells on a side |
-| `add AREA…`, `dredge AREA…` | Makes cells shallow or deep, saves that, and then settles. An area is `X,Y` or two corners, `X,Y:X,Y`. `--from FILE` reads one from each line, and `-` is standard input |
+| `add AREA…`, `dredge AREA…` | Makes cells shallow or deep, saves that, and then settles. An area is `X,Y` or two corners, `X,Y:X,Y`. `--from FILE` reads one from each line, and can be repeated. `-` is standard input |
 | `settle` | Finishes the waves that are under way, as after a kill |
 | `status` | Prints the size, the number of shoals and the pending work |
 | `at X,Y…` | Prints each cell's distance and nearest shoal |

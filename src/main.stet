@@ -43,25 +43,28 @@ data WorkOptions {
 }
 
 data EditOptions {
-  from: cli.FileOrDash?,                           // a file of more areas, one on each line
+  from: List<cli.FileOrDash>,                      // a file of more areas, one on each line
   steps: Size?,                                    // stop after this many steps of the waves
   save_every: SaveInterval = usual_save_interval,  // save after this many steps
 }
 
-data BadLine { number: Int }
+data BadLine { file: Text, number: Int }
 
 BadLine is Shown {
   fn text(self) -> LogLine {
-    "line {@number} of --from must be X,Y or X,Y:X,Y, each from 0 to 65535"
+    "line {@number} of {@file} must be X,Y or X,Y:X,Y, each from 0 to 65535"
   }
 }
 
 fn read_areas(file: cli.FileOrDash) -> List<Area> {
+  name = if file.file() is none { "standard input" } else { file.text() }
   var areas = List<Area>(), number = 0
   io.reader_or_stdin(file.path()).each_line(line => {
     number += 1
-    text = line.trim().utf8() else fail BadLine { number }
-    if not text.is_empty() { areas.push(Area.read(text) else fail BadLine { number }) }
+    text = line.trim().utf8() else fail BadLine { file: name, number }
+    if not text.is_empty() {
+      areas.push(Area.read(text) else fail BadLine { file: name, number })
+    }
   })
 
   areas
@@ -104,7 +107,7 @@ fn edit_chart(
     Chart.apply returned _ and after Chart.apply returned _ { Chart.save returned _ }
   }
 
-  listed = if options.from is some(file) { read_areas(file) } else { [] }
+  listed = options.from.flat_map(read_areas)
   var sea = Chart.of(Pager.open_to_write(folder, cache))
   changed = sea.apply(change, named + listed)
   sea.save()
@@ -157,7 +160,7 @@ fn run(folder: Path, cache: CachePages, command: Command) {
 
 fn main() -> u8 {
   options = cli.read<Options>("shoal") catch e { return cli.report(e) }
-  if options.command is :add([], edits) | :dredge([], edits) and edits.from is none {
+  if options.command is :add([], edits) | :dredge([], edits) and edits.from.is_empty() {
     return cli.report(cli.invalid("shoal", "name an area, or a file of them with --from"))
   }
 

@@ -72,7 +72,11 @@ test "a command that's refused changes nothing" with scenarios {
   with_chart(() => {
     expect run_command("c add 1,1 70,0") == failure(2, "70,0 is off the chart, which ends at 69,2")
     expect run_command("c add --from -", input: "1,1\n2 2\n")
-      == failure(2, "line 2 of --from must be X,Y or X,Y:X,Y, each from 0 to 65535")
+      == failure(2, `line 2 of "standard input" must be X,Y or X,Y:X,Y, each from 0 to 65535`)
+    write_file("good", "1,1\n2,2\n")
+    write_file("bad", "3\n")
+    expect run_command("c add --from good --from bad")
+      == failure(2, "line 1 of bad must be X,Y or X,Y:X,Y, each from 0 to 65535")
     expect run_command("c create 5 5") == failure(1, `"c/manifest": it already exists`)
     expect run_command("d status") == failure(1, "there's no chart there (make one with create)")
     expect run_command("d add 1,1") == failure(1, "there's no chart there (make one with create)")
