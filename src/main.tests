@@ -2,7 +2,7 @@
 import tasks
 import server/scenarios {
   CommandResult, check_all_or_nothing, check_concurrent, main_host, power_loss, read_file_bytes,
-  run_command, set_disk_fault, write_file,
+  remove_file, run_command, set_disk_fault, write_file,
 }
 import ./cells
 import ./model { fresh_distance }
@@ -96,6 +96,15 @@ test "a command that's refused changes nothing" with scenarios {
     }
 
     expect output("c status") == "70 by 3, 0 shoals, settled\n"
+  })
+}
+
+test "create doesn't hide that a chart has lost its tiles" with scenarios {
+  with_chart(() => {
+    _ = output("c add 0,0")
+    remove_file("c/tiles")
+    expect run_command("c create 70 3") == failure(1, `"c/manifest": it already exists`)
+    expect run_command("c status") == failure(1, `"c/tiles": no such file or folder`)
   })
 }
 
