@@ -140,9 +140,24 @@ test "a changed byte or a short file is reported" {
   expect saved_fillings() fails Damaged(_)
 }
 
-test "create writes over neither file" {
-  Fs.files[each("c/manifest", "c/tiles")] = [7]
-  expect create("c", 8, []) fails io.Error { reason: :exists, .. }
+type FileState = missing | empty | written
+
+test "create takes a folder that holds nothing of a chart, and leaves any other as it was" {
+  (manifest, tiles) = (each(FileState.all), each(FileState.all))
+  for (name, state) in [("c/manifest", manifest), ("c/tiles", tiles)] {
+    if state is not :missing {
+      Fs.files[name] = if state is :empty { [] } else { [7] }
+    }
+  }
+
+  if manifest is :missing and tiles is not :written {
+    create("c", 8, [])
+    expect saved_fillings() == [0, 0, 0, 0]
+  } else {
+    before = copy Fs.files
+    expect create("c", 8, []) fails io.Error { reason: :exists, .. }
+    expect Fs.files == before
+  }
 }
 
 test "a tiles file that was cut short anywhere stops a writer" {
