@@ -112,8 +112,9 @@ pub type Pager {
   pub readonly is_faithful: ProofOnly<Bool> = proof_only(true),
 }
 
-// Fails with `exists` rather than write over either file.
+// Fails with `exists`, and changes nothing, if the folder has any part of a chart.
 pub fn create(folder: Path, page_size: PageSize, root: [u8]) {
+  if io.exists("{folder}/manifest") { fail io.error("{folder}/manifest", :exists) }
   io.make_folders(folder)
   file = io.open_to_write("{folder}/tiles")
 
