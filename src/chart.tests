@@ -30,6 +30,16 @@ test "a wave that crosses tiles changes only the cells that it improves or inval
   if not is_dredged { expect steps == affected.size }
 }
 
+// Within a larger tile, a wave may run ahead of a nearer one that's still outside it.
+test "on tiles of one cell, the waves of many new shoals step each cell once" (
+  first: HarborSpot,
+  others: List<HarborSpot>,
+) {
+  var (sea, _) = play(1, [])
+  _ = sea.apply(:add, ([first] + others).map(spot => Area.between(spot, spot)))
+  expect settle(edit sea) == harbor.spots().size
+}
+
 test "a small wave writes only its own tile" {
   var (sea, _) = play(4, [:add(Spot { x: 2, y: 1 }), :add(Spot { x: 0, y: 2 }), :settle, :restart])
   earlier = Disk.write_at.calls.size

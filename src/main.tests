@@ -163,8 +163,15 @@ test "a wave that meets a damaged tile keeps what it saved, and other tiles stil
 
     write_file("c/tiles", contents)
     damage = failure(3, "tile 2 of the chart is damaged")
-    expect run_command("c add 0,0 --save-every 10{each("", " --steps 500")}")
-      == CommandResult { ..damage, stdout: "added 1 shoal\n" }
+    options = "--save-every 10{each("", " --steps 500")}"
+    if each(true, false) {
+      expect run_command("c add 0,0 {options}")
+        == CommandResult { ..damage, stdout: "added 1 shoal\n" }
+    } else {
+      _ = output("c add 0,0 --steps 0")
+      expect run_command("c settle {options}") == damage
+    }
+
     expect output("c at 60,0 61,0")
       == "60,0: distance 60, shoal 0,0, settled\n61,0: distance 68, shoal 129,0, unsettled\n"
     expect run_command("c {each("at 128,0", "route 0,0 129,0", "show", "settle")}") == damage
@@ -215,6 +222,18 @@ test "a route is unsettled only while a wave could change its tightest spot" wit
     expect output("c route 69,2 0,2") == "clearance 1 at 67,2, shoal 67,1, settled\n"
     expect run_command("c route 0,0 99,0")
       == failure(2, "99,0 is off the chart, which ends at 69,2")
+  })
+}
+
+test "a route's clearance covers each of its legs" with scenarios {
+  with_chart(() => {
+    (shoal, answer) = each(
+      ("20,1", "clearance 1 at 20,0, shoal 20,1, settled\n"),
+      ("69,1", "clearance 4 at 65,1, shoal 69,1, settled\n"),
+      ("50,2", "clearance 0 at 50,2, shoal 50,2, settled\n"),
+    )
+    _ = output("c add {shoal}")
+    expect output("c route 0,0 65,0 65,2 40,2") == answer
   })
 }
 

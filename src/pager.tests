@@ -61,6 +61,8 @@ test "a pager keeps what was committed, and nothing else" (
         expect pager.root() == [root] and pager.fillings() == committed
       }
     }
+
+    expect pager.cache.size() <= cache_pages
   }
 
   expect pager.fillings() == current
