@@ -251,6 +251,8 @@ pub fn Chart.advance(edit self, max_steps: Int) -> Size {
     // The margin is what makes the patch's steps those of the whole chart.
     prove has_margin(patch.area, area, before.area)
     count = patch.advance(area, state, max_steps - taken)
+    if count == 0 { panic("a tile that the header lists has an edge to step") }
+
     changed = @store(patch)
     proof if @is_faithful() {
       stepping.runs_of_steps_join((old self).whole(), before, @whole(), before.area, taken, count)

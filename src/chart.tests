@@ -1,4 +1,6 @@
+import sim
 import system { FakeDisk }
+import tasks
 import ./model { expect_exact, steps_between }
 import ./voyages { Actions, HarborSpot, SmallTile, harbor, play, settle }
 
@@ -64,4 +66,14 @@ test "a manifest that isn't a chart's is reported" {
   header = bytes.encode(Header { tiling: Tiling { width: 5, height: 5, tile_side: 2 } })
   if each(true, false) { pager.create("c", 8, header) } else { pager.create("c", 32, [0xff]) }
   expect Chart.of(Pager.open_to_read("c", 1)) fails Damaged.manifest
+}
+
+test "a header that lists work which isn't there stops the waves, so they can't spin forever" {
+  sim.allow_panics(1)
+  phantom = Backlog { clearing: each(0, 1), spreading: 1, least_distance: 0 }
+  expect tasks.isolated(() => {
+    var (sea, _) = play(4, [])
+    sea.header.backlogs[0] = phantom
+    sea.advance(10)
+  }) fails tasks.StopReport { .. }
 }
