@@ -68,9 +68,9 @@ These are proved of the code that runs over tiles, for any size of chart and til
 
 Also proved:
 - A cell reads back from its 8 bytes, and the header from its encoding.
-- The line for a spot or a route ends in `settled` or `unsettled` as its answer is, and has that answer's distance.
+- The line for a spot or a route ends in `settled` or `unsettled` as its answer is, and has that answer's distance and shoal. With no distance, it says `none` if it's settled and `unknown` if not.
 - An edit is saved before it's reported. The waves are saved every `--save-every` steps, and before they're reported. A query never edits a page or saves.
-- A save commits the chart's header and replaces the manifest. It syncs the tiles before that, and after its last write to them.
+- A save writes a manifest that holds the chart's header, and syncs it. It syncs the tiles before that, and after its last write to them. Given that manifest, a command starts with that same header. Reading the manifest back, and that it names the right pages, are only tested.
 
 Only tested:
 - That the waves move on and finish, and that a wave visits no more cells than it has to. Generated histories are compared with a fresh calculation, on tiles of 1 to 5 cells and across the seams of 64-cell ones.

@@ -112,6 +112,11 @@ pub proof fn a_new_chart_is_valid(sea: Chart, layout: Tiling) {
 }
 
 pub fn Chart.of(take pages: Pager) -> Chart {
+  // A restart gets back the header that was saved, with all of its pending work.
+  claim every saved: Header {
+    if succeeds and bytes.spells(pages.root(), saved) { result.header == saved }
+  }
+
   header = bytes.try_decode<Header>(pages.root()) else fail Damaged.manifest
   if pages.page_size() != header.tiling.page_size() { fail Damaged.manifest }
   Chart { pager: pages, header }

@@ -206,6 +206,14 @@ pub fn Pager.commit(edit self, take root: List<u8>) {
   claim before io.File.write_at(_, _, _) { io.File.sync never called }
   claim if succeeds { io.save returned _ }
 
+  // What's saved has this root, and is synced too.
+  claim before io.save(_, written, is_durable) {
+    is_durable
+      and any Manifest.sealed(manifest) returned sealed {
+        sealed == written and manifest.root == root
+      }
+  }
+
   for _ in 0..@cache.size() {
     (number, page) = @cache.pop_oldest() else panic("the cache has as many pages as it says")
     if page.is_dirty { @write(number, page.contents) }

@@ -2,7 +2,7 @@
 import ./chart { Header }
 import ./geometry { Spot }
 import ./routes { Clearance }
-import ./soundings { Sounding }
+import ./soundings { Nearest, Sounding }
 
 pub fn pending_work(header: Header) -> Text {
   claim (result == "settled") == header.backlogs.is_empty()
@@ -35,6 +35,9 @@ pub fn sounding(spot: Spot, found: Sounding) -> Text {
   claim result.ends_with(if found.is_settled { ", settled" } else { ", unsettled" })
   claim if found.nearest is some(nearest) {
     result.starts_with("{spot}: distance {nearest.distance}, shoal {nearest.shoal}, ")
+  } else {
+    result
+      == "{spot}: distance {if found.is_settled { "none, settled" } else { "unknown, unsettled" }}"
   }
 
   answer = if found.nearest is some(nearest) {
@@ -49,7 +52,11 @@ pub fn sounding(spot: Spot, found: Sounding) -> Text {
 pub fn clearance(found: Clearance) -> Text {
   claim result.ends_with(if found.is_settled { ", settled" } else { ", unsettled" })
   claim if found.tightest is some(tightest) {
-    result.starts_with("clearance {tightest.nearest.distance} at {tightest.spot}, ")
+    Nearest { distance, shoal } = tightest.nearest
+    result.starts_with("clearance {distance} at {tightest.spot}, shoal {shoal}, ")
+  } else {
+    result
+      == if found.is_settled { "clearance none, settled" } else { "clearance unknown, unsettled" }
   }
 
   answer = if found.tightest is some(tightest) {
