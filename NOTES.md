@@ -4,6 +4,7 @@
 - **Is a diagonal move one grid step?** The spec doesn't say. Here a step goes north, south, east or west, so a diagonal neighbor is 2 steps away. A shoal 10 steps off on a diagonal is only about 7 cells away in a straight line.
 - **Is the chart's border a hazard?** Here it isn't. Only shallow cells count.
 - **Which cells does a route cover?** Here it's every cell that the straight line between two waypoints' centers touches, even at a corner, so a route can't slip between two shoals that meet diagonally.
+- **Should one damaged tile stop the waves everywhere?** Here it can, and for good. A wave in a tile reads the eight around it, even if it never reaches them, and the others wait behind it. Going around the damage would keep far parts of the chart up to date, but it could never settle as a whole.
 
 ## Rules that must always hold
 1. Once the chart has settled, every distance is the one that a fresh calculation gives, and the shoal that a cell names is really there, at that distance.
@@ -23,4 +24,5 @@
 - One command's areas are changed together or not at all. The change is saved before `added` or `dredged` is printed, so it stands even if the waves are then killed or fail.
 - Queries never move the waves on. `add`, `dredge` and `settle` all resume whatever is pending.
 - A query answers from the last save before it began. While it runs, writers can't reuse space, so `tiles` may grow. Its space is reused, but only what a killed or failed writer added is ever given back.
-- A damaged chart isn't repaired. Commands that don't need the damaged tile still work, unless `tiles` was cut short, which stops every writer.
+- A damaged chart isn't repaired. Queries that don't need the damaged tile still work. Edits outside it are still saved, but once a wave has an edge in or beside it, the chart never settles. A `tiles` that has lost a tile by being cut short stops every writer.
+- A chart that has lost one of its two files gives exit code 1, and `create` refuses its folder.

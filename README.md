@@ -73,10 +73,11 @@ Also proved:
 - A save writes a manifest that holds the chart's header, and syncs it. It syncs the tiles before that, and after its last write to them. Given that manifest, a command starts with that same header. Reading the manifest back, and that it names the right pages, are only tested.
 
 Only tested:
-- That the waves move on and finish, and that a wave visits no more cells than it has to. Generated histories are compared with a fresh calculation, on tiles of 1 to 5 cells and across the seams of 64-cell ones.
+- That the waves move on and finish, and that one shoal's wave visits no more cells than it has to. Waves that run together may step a cell more than once. Generated histories are compared with a fresh calculation, on tiles of 1 to 5 cells and across the seams of 64-cell ones.
 - The order of the cells along a leg, which decides which of several equally tight ones is named.
 - Reading the command line and handing each answer to its line, the drawing that `show` makes with its `?` marks, and the counts of shoals and of pending cells.
-- Kills, power cuts, failing disks and commands that overlap, in simulation. test/kills.sh also kills the built program, and checks spots and routes after each kill.
+- Kills, power cuts, failing disks and commands that overlap, in simulation, including what later commands do with the files that a failed one left. test/kills.sh also kills the built program, and checks spots and routes after each kill.
 - That damage is reported, for changed bytes, a short file and pages from an older save.
+- That charts which earlier builds saved can still be read.
 
-Checked at run time: the manifest and each tile, against their checksums, whenever they're read from the disk, and that `tiles` is long enough, whenever a writer opens it.
+Checked at run time: the manifest and each tile, against their checksums, whenever they're read from the disk, and that `tiles` is long enough, whenever a writer opens it. Each tile's turn is also checked to take at least one step.

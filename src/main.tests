@@ -178,6 +178,32 @@ test "a wave that meets a damaged tile keeps what it saved, and other tiles stil
   })
 }
 
+test "a wave beside a damaged tile holds up later ones, whose answers stay marked" with scenarios {
+  scenarios.run(main, autostart: false, () => {
+    _ = output("c create 320 1")
+    _ = output("c add 0,0 90,0 110,0 290,0 310,0")
+
+    // The first tile is the only one that starts with a shoal.
+    var contents = read_file_bytes("c/tiles") else panic("the chart has this file")
+    for start in 0..contents.size by 64 * 64 * 8 {
+      if cells.unpack(contents.load_le64(start))?.distance == 0 { contents[start] ^= 4 }
+    }
+
+    write_file("c/tiles", contents)
+    expect output("c add 296,0") == "added 1 shoal\ntook 9 steps, settled\n"
+
+    stuck = CommandResult {
+      ..failure(3, "tile 0 of the chart is damaged"),
+      stdout: "added 1 shoal\n",
+    }
+
+    expect run_command("c add 100,0") == stuck
+    expect run_command("c add 304,0") == stuck
+    expect output("c at 305,0 311,0")
+      == "305,0: distance 5, shoal 310,0, unsettled\n311,0: distance 1, shoal 310,0, settled\n"
+  })
+}
+
 test "an answer is unsettled only while a wave could reach it" with scenarios {
   with_chart(() => {
     expect output("c at 5,1") == "5,1: distance none, settled\n"
