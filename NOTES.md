@@ -1,10 +1,7 @@
 # Notes
 
 ## Open questions about the spec
-- **Is a diagonal move one grid step?** The spec doesn't say. Here a step goes north, south, east or west, so a diagonal neighbor is 2 steps away. A shoal 10 steps off on a diagonal is only about 7 cells away in a straight line.
-- **Is the chart's border a hazard?** Here it isn't. Only shallow cells count.
-- **Which cells does a route cover?** Here it's every cell that the straight line between two waypoints' centers touches, even at a corner, so a route can't slip between two shoals that meet diagonally.
-- **Should one damaged tile stop the waves everywhere?** Here it can, and for good. A wave in a tile reads the eight around it, even if it never reaches them, and the others wait behind it. Going around the damage would keep far parts of the chart up to date, but it could never settle as a whole.
+None.
 
 ## Rules that must always hold
 1. Once the chart has settled, every distance is the one that a fresh calculation gives, and the shoal that a cell names is really there, at that distance.
@@ -14,8 +11,14 @@
 5. A kill, a power cut or a failing disk never loses a change that was reported, and never leaves half of one. The waves go on from their last save.
 6. A damaged file is reported, and never turned into an answer.
 7. Commands that run at the same time don't lose each other's changes, or see half of one.
+8. A planned route never touches a shoal or an avoided cell, even while unsettled, and `route` gives its waypoints the clearance that was printed.
+9. A settled plan is the widest route and the shortest of those, or with `--clearance` the shortest that keeps it. None of its waypoints can be skipped. A settled "no route" means that there is none.
+10. On a settled chart, the same shoals and arguments always give the same waypoints, whatever its history or `--cache`.
+11. Planning never changes the chart.
 
 ## Other rules
+- The chart's border isn't a hazard. Only shallow cells count.
+- A leg covers every cell that the straight line between two waypoints' centers touches, even at a corner, so a route can't slip between two shoals that meet diagonally.
 - When two shoals are equally near, a cell keeps the one that it has. So the shoal that's named can depend on the chart's history, but the distance can't.
 - Of several equally tight cells on a route, the first is reported. A route of one waypoint is that cell.
 - On a settled chart with no shoals, the distance is `none`. While any work is pending, a cell that has no distance is `unknown` and unsettled.
@@ -24,5 +27,8 @@
 - One command's areas are changed together or not at all. The change is saved before `added` or `dredged` is printed, so it stands even if the waves are then killed or fail.
 - Queries never move the waves on. `add`, `dredge` and `settle` all resume whatever is pending.
 - A query answers from the last save before it began. While it runs, writers can't reuse space, so `tiles` may grow. Its space is reused, but only what a killed or failed writer added is ever given back.
-- A damaged chart isn't repaired. Queries that don't need the damaged tile still work. Edits outside it are still saved, but once a wave has an edge in or beside it, the chart never settles. A `tiles` that has lost a tile by being cut short stops every writer.
+- A damaged chart isn't repaired. Queries that don't need the damaged tile still work. Edits outside it are still saved, but once a wave has an edge in or beside it, the chart never settles, and the waves everywhere else may wait behind that one for good. A `tiles` that has lost a tile by being cut short stops every writer.
 - A chart that has lost one of its two files gives exit code 1, and `create` refuses its folder.
+- To a plan, a cell that's being cleared has no distance, just as `at` and `route` say, so it's open water. While work is pending, a planned route with no distance on it has `clearance unknown`.
+- A plan reads only the tiles that its search comes to, and never for an avoided cell, so `--avoid` can steer it around a damaged tile. If it does come to one, it stops there, and the lines of the earlier stages stand.
+- `--clearance` is read as a 64-bit integer, like the other options.
