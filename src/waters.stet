@@ -1,0 +1,50 @@
+// A chart as a plan sees it: how much room a ship has in each cell.
+import ./chart { Chart }
+import ./geometry { Area, Spot }
+import ./grids { Grid }
+import ./waves { Patch }
+
+// The room in a cell that has no distance. It's more than any distance.
+pub const open_water = 1 << 30
+
+// A cell's distance, except that a cell which is avoided or off the chart has none to spare, just
+// as a shoal hasn't.
+pub type Room = Int where 0 <= it <= open_water
+
+// A search comes back to the same tiles again and again, so this keeps the rooms of each one that
+// it has read. Otherwise a small `--cache` would have a tile read for nearly every cell.
+pub type Waters { sea: Chart, avoided: List<Area>, rooms: Grid<u32> }
+
+pub fn Waters.of(take sea: Chart, take avoided: List<Area>) -> Waters {
+  for area in avoided { sea.check_has(Spot { x: area.right, y: area.bottom }) }
+  Waters { sea, avoided, rooms: Grid.new() }
+}
+
+pub fn Waters.room_at(edit self, spot: Spot) -> Room {
+  if @rooms.at(spot) is some(room) { return Int(room) }
+
+  // Asking about such a cell mustn't read its tile, which may be damaged.
+  if @bars(spot) { return 0 }
+  @read_block(spot)
+}
+
+// Whether the spot is avoided or off the chart.
+pub fn Waters.bars(self, spot: Spot) -> Bool {
+  not @sea.header.tiling.bounds().has(spot) or @avoided.any(area => area.has(spot))
+}
+
+// Keeps the rooms of a spot's block, and returns the spot's own.
+fn Waters.read_block(edit self, spot: Spot) -> Room {
+  block = grids.block_around(spot).overlap(@sea.header.tiling.bounds())
+    else panic("the spot is on the chart")
+  patch = @sea.load(block)
+  avoided = @avoided.filter(area => area.overlap(block) is not none)
+  @rooms.fill_block(spot, other => u32(room_in(patch, avoided, other)))
+  room_in(patch, avoided, spot)
+}
+
+fn room_in(patch: Patch, avoided: [Area], spot: Spot) -> Room {
+  if not patch.area.has(spot) or avoided.any(area => area.has(spot)) { return 0 }
+  cell = patch.at(spot) else return open_water
+  if cell.state is :clearing { open_water } else { cell.distance }
+}
