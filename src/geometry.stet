@@ -22,6 +22,37 @@ fn read_coordinate(digits: Str) -> Coordinate? { Coordinate.of(try digits.parse_
 // A step goes north, south, east or west.
 pub fn Spot.steps_to(self, other: Spot) -> Int { (@x - other.x).abs() + (@y - other.y).abs() }
 
+pub table Heading | across: Int | down: Int {
+  north           | 0           | -1
+  east            | 1           | 0
+  south           | 0           | 1
+  west            | -1          | 0
+}
+
+// A quarter turn.
+pub fn Heading.turned(self, is_clockwise: Bool) -> Heading {
+  match self {
+    :north => if is_clockwise { :east } else { :west }
+    :east => if is_clockwise { :south } else { :north }
+    :south => if is_clockwise { :west } else { :east }
+    :west => if is_clockwise { :north } else { :south }
+  }
+}
+
+// One step on, if any chart reaches that far.
+pub fn Spot.next(self, heading: Heading) -> Spot? {
+  Spot { x: try Coordinate.of(@x + heading.across), y: try Coordinate.of(@y + heading.down) }
+}
+
+// A heading that leads nearer to another spot, along the side that has more steps left.
+pub fn Spot.heading_to(self, other: Spot) -> Heading {
+  if (other.x - @x).abs() >= (other.y - @y).abs() {
+    if other.x > @x { :east } else { :west }
+  } else {
+    if other.y > @y { :south } else { :north }
+  }
+}
+
 // A rectangle of cells, which includes all four of its sides.
 pub data Area { left: Coordinate, top: Coordinate, right: Coordinate, bottom: Coordinate }
   where left <= right and top <= bottom

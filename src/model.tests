@@ -33,3 +33,21 @@ pub fn leg_touches(from: Spot, to: Spot, cell: Spot) -> Bool {
 
   sides.any(side => side <= 0) and sides.any(side => side >= 0)
 }
+
+// The fewest steps from one of the open cells to each other one that it's joined to.
+pub fn flood(open: Set<Spot>, from: Spot) -> Map<Spot, Int> {
+  var found = Map<Spot, Int>(), front: List<Spot> = [from], steps = 0
+  while not front.is_empty() {
+    for spot in replace(edit front, []) {
+      if not open.has(spot) or found.has(spot) { continue }
+      found[spot] = steps
+      front.extend([Spot { ..spot, x: spot.x + 1 }, Spot { ..spot, y: spot.y + 1 }])
+      if spot.x > 0 { front.push(Spot { ..spot, x: spot.x - 1 }) }
+      if spot.y > 0 { front.push(Spot { ..spot, y: spot.y - 1 }) }
+    }
+
+    steps += 1
+  }
+
+  found
+}

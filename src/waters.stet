@@ -1,6 +1,6 @@
 // A chart as a plan sees it: how much room a ship has in each cell.
 import ./chart { Chart }
-import ./geometry { Area, Spot }
+import ./geometry { Area, Heading, Spot }
 import ./grids { Grid }
 import ./waves { Patch }
 
@@ -26,6 +26,12 @@ pub fn Waters.room_at(edit self, spot: Spot) -> Room {
   // Asking about such a cell mustn't read its tile, which may be damaged.
   if @bars(spot) { return 0 }
   @read_block(spot)
+}
+
+// The next cell on this heading, if it has at least the room that's being kept.
+pub fn Waters.step(edit self, from: Spot, heading: Heading, kept: Room) -> Spot? {
+  next = try from.next(heading)
+  if @room_at(next) >= kept { next } else { none }
 }
 
 // Whether the spot is avoided or off the chart.
