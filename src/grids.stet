@@ -33,3 +33,10 @@ pub fn Grid.fill_block<T: Plain>(edit self, spot: Spot, value_at: fn(Spot) -> T)
     value_at(Spot { x: left + position % block_side, y: top + position / block_side })
   })
 }
+
+// If the spot's block hasn't been filled, the rest of it gets `blank`.
+pub fn Grid.put<T: Plain>(edit self, spot: Spot, value: T, blank: T) {
+  edit block =
+    @blocks.get_or_insert_by(block_at(spot), () => List.filled(block_side * block_side, blank))
+  block[position_of(spot)] = value
+}
