@@ -108,6 +108,23 @@ pub fn cells_of_leg(from: Spot, to: Spot) -> List<Spot> {
   cells
 }
 
+// The touched cells that are this many steps from `from`. They differ only where the line passes
+// exactly through a corner.
+pub fn cells_after(from: Spot, to: Spot, steps: Int) -> [Spot; 2] {
+  length = from.steps_to(to)
+  if length == 0 { return [from, from] }
+
+  // By then the line has gone `steps * run / length` across, which may round either way.
+  run = (to.x - from.x).abs()
+  (east, south) = ((to.x - from.x).sign(), (to.y - from.y).sign())
+  fewer = (2 * steps * run + length - 1) / (2 * length)
+  more = (2 * steps * run + length) / (2 * length)
+  [
+    Spot { x: from.x + east * fewer, y: from.y + south * (steps - fewer) },
+    Spot { x: from.x + east * more, y: from.y + south * (steps - more) },
+  ]
+}
+
 // When the line leaves its nth column or row, given the leg's extent in the other direction.
 spec fn leaves(n: Int, extent: Int) -> Int { (2 * n + 1) * extent }
 

@@ -9,6 +9,10 @@ test "a leg has every cell that its line touches, once each and in order" {
       expect cells.sorted_by(spot => (spot.y, spot.x))
         == spots.filter(spot => leg_touches(from, to, spot))
       expect cells.map(spot => steps_between(from, spot)).is_sorted()
+      for steps in 0..=steps_between(from, to) {
+        expect Set.of(cells_after(from, to, steps))
+          == Set.of(cells.filter(spot => steps_between(from, spot) == steps))
+      }
     }
   }
 }

@@ -1,5 +1,5 @@
 // The fresh calculation that tests compare with. It shares no arithmetic with the program.
-import ./geometry { Spot }
+import ./geometry { Area, Spot }
 import ./waves { Patch }
 
 pub fn steps_between(a: Spot, b: Spot) -> Int {
@@ -50,4 +50,25 @@ pub fn flood(open: Set<Spot>, from: Spot) -> Map<Spot, Int> {
   }
 
   found
+}
+
+pub fn is_leg_open(open: Set<Spot>, from: Spot, to: Spot) -> Bool {
+  Area.between(from, to).spots().all(cell => open.has(cell) or not leg_touches(from, to, cell))
+}
+
+pub fn length_of(waypoints: [Spot]) -> Int {
+  var length = 0
+  for leg in 1..waypoints.size { length += steps_between(waypoints[leg - 1], waypoints[leg]) }
+  length
+}
+
+// The legs touch only open cells, and no waypoint can be skipped.
+pub fn expect_steerable(open: Set<Spot>, waypoints: [Spot]) {
+  expect open.has(waypoints[0])
+  for earlier, from in waypoints {
+    for later in earlier + 1..waypoints.size {
+      expect from != waypoints[later]
+      expect is_leg_open(open, from, waypoints[later]) == (later == earlier + 1)
+    }
+  }
 }

@@ -1,0 +1,26 @@
+import system { FakeDisk }
+import ./mazes { Maze }
+import ./model { expect_steerable, flood, is_leg_open, length_of }
+import ./tracks { shortest_track }
+
+with Fs, Disk, FileInfo, FileControl = FakeDisk.new()
+
+test "an obstacle is found wherever the guess is" (maze: Maze, pick: u8, guess: u8) {
+  var (waters, open) = maze.build()
+  from = maze.spot(pick)
+  for to in maze.area().spots() {
+    expect (find_obstacle(edit waters, from, to, 1, guess % 40) is none)
+      == is_leg_open(open, from, to)
+  }
+}
+
+test "a straightened track is as short, and has no waypoint to skip" (maze: Maze, pick: u8) {
+  var (waters, open) = maze.build()
+  start = maze.spot(pick)
+  for goal, fewest_steps in flood(open, start) {
+    waypoints = straighten(edit waters, shortest_track(edit waters, start, goal, 1), 1)
+    expect waypoints.first() == start and waypoints.last() == goal
+    expect length_of(waypoints) == fewest_steps
+    expect_steerable(open, waypoints)
+  }
+}
