@@ -72,3 +72,22 @@ pub fn expect_steerable(open: Set<Spot>, waypoints: [Spot]) {
     }
   }
 }
+
+// The length of the shortest route through open cells, by trying every leg.
+pub fn shortest_length(open: Set<Spot>, from: Spot, to: Spot) -> Int? {
+  if not open.has(from) { return none }
+
+  var lengths = Map.of_pairs([(from, 0)]), done = Set<Spot>()
+  loop {
+    left = lengths.filter_map((spot, length) => if done.has(spot) { none } else { (spot, length) })
+    (spot, length) = try left.min_by(entry => entry.1)
+    if spot == to { return length }
+
+    done.add(spot)
+    for next in open {
+      longer = length + steps_between(spot, next)
+      is_better = not (lengths.get(next) is some(known) and known <= longer)
+      if is_better and is_leg_open(open, spot, next) { lengths[next] = longer }
+    }
+  }
+}

@@ -59,7 +59,7 @@ pub fn clearance(edit sea: Chart, waypoints: Waypoints) -> Clearance {
   Clearance { tightest, is_settled }
 }
 
-fn find_tightest(edit sea: Chart, waypoints: Waypoints) -> Tightest? {
+pub fn find_tightest(edit sea: Chart, waypoints: Waypoints) -> Tightest? {
   spec route = route_cells(waypoints)
   spec whole = (old sea).whole()
   claim if succeeds { sea.is_same_as(old sea) }

@@ -2,6 +2,7 @@
 import ./chart { Chart }
 import ./geometry { Area, Heading, Spot }
 import ./grids { Grid }
+import ./routes { Clearance, Waypoints, find_tightest }
 import ./waves { Patch }
 
 // The room in a cell that has no distance. It's more than any distance.
@@ -19,6 +20,17 @@ pub fn Waters.of(take sea: Chart, take avoided: List<Area>) -> Waters {
   for area in avoided { sea.check_has(Spot { x: area.right, y: area.bottom }) }
   Waters { sea, avoided, rooms: Grid.new() }
 }
+
+// A distant wave may open a better way, so a plan is only settled once the whole chart is.
+pub fn Waters.is_settled(self) -> Bool { @sea.is_settled() }
+
+// The tightest spot is the one that `route` finds.
+pub fn Waters.clearance(edit self, waypoints: Waypoints) -> Clearance {
+  Clearance { tightest: find_tightest(edit @sea, waypoints), is_settled: @is_settled() }
+}
+
+// So that a trip needs no more memory than its largest stage.
+pub fn Waters.forget_rooms(edit self) { @rooms = Grid.new() }
 
 pub fn Waters.room_at(edit self, spot: Spot) -> Room {
   if @rooms.at(spot) is some(room) { return Int(room) }

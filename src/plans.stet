@@ -1,0 +1,59 @@
+// Chooses the route for one stage of a trip.
+//
+// A leg touches a chain of neighboring cells that's just as long as it is, and each step of such a
+// chain is a leg. So the best chain of cells is as wide and as short as the best route.
+import ./coasts { are_joined }
+import ./geometry { Spot }
+import ./routes { Clearance, Waypoints }
+import ./sights { is_clear, straighten }
+import ./tracks { shortest_track }
+import ./waters { Room, Waters, open_water }
+
+pub type LeastClearance = Int where it >= 1
+
+pub type Plan =
+  | route(Waypoints, Clearance)
+  | too_tight(widest: Clearance)  // No route keeps the clearance that was asked for.
+  | no_way(is_settled: Bool)
+
+// The shortest route that keeps `least`, or if that's none, the shortest of the widest.
+pub fn plan(edit waters: Waters, from: Spot, to: Spot, least: LeastClearance?) -> Plan {
+  waters.forget_rooms()
+
+  // Neither stop's tile is needed to say so.
+  if waters.bars(from) or waters.bars(to) { return :no_way(waters.is_settled()) }
+
+  // Open water meets any clearance.
+  if least is some(asked)
+      and shortest(edit waters, from, to, min(asked, open_water)) is some(found) {
+    return :route(found, waters.clearance(found))
+  }
+
+  found = widest(edit waters, from, to) else return :no_way(waters.is_settled())
+  clearance = waters.clearance(found)
+  if least is none { :route(found, clearance) } else { :too_tight(clearance) }
+}
+
+fn shortest(edit waters: Waters, from: Spot, to: Spot, kept: Room) -> Waypoints? {
+  if is_clear(edit waters, from, to, kept) {
+    return if from == to { [from] } else { [from, to] }
+  }
+
+  if not are_joined(edit waters, from, to, kept) { return none }
+  straighten(edit waters, shortest_track(edit waters, from, to, kept), kept)
+}
+
+fn widest(edit waters: Waters, from: Spot, to: Spot) -> Waypoints? {
+  // No route is wider than its ends, and most are no narrower.
+  at_ends = min(waters.room_at(from), waters.room_at(to))
+  if at_ends == 0 { return none }
+  if shortest(edit waters, from, to, at_ends) is some(found) { return found }
+
+  var kept = 0, too_much = at_ends
+  while too_much - kept > 1 {
+    middle = (kept + too_much) / 2
+    if are_joined(edit waters, from, to, middle) { kept = middle } else { too_much = middle }
+  }
+
+  if kept == 0 { none } else { shortest(edit waters, from, to, kept) }
+}
