@@ -5,10 +5,12 @@ import ./chart { Chart, OffChart }
 import ./edits { Change }
 import ./geometry { Area, Spot }
 import ./pager { CachePages, Damaged, NoChart, Pager }
+import ./plans { LeastClearance }
 import ./reports
 import ./routes
 import ./soundings
 import ./tiling { Side, Tiling }
+import ./waters { Waters }
 
 // Keeps each cell's distance to the nearest shoal, in the folder CHART.
 data Options {
@@ -29,9 +31,11 @@ type Command =
   | status  // print the chart's size, and any work that's pending
   | at(spots: Spots)  // print the distance and the nearest shoal of each X,Y
   | route(waypoints: Spots)  // print the tightest clearance on straight legs through each X,Y
+  | plan(stops: Stops, PlanOptions)  // find the widest route from each X,Y to the next
   | show(area: Area?)  // print the distances of X,Y:X,Y, or of the whole chart
 
 type Spots = List<Spot> where it.size > 0
+type Stops = List<Spot> where it.size >= 2
 type SaveInterval = Int where it >= 1
 
 // A kill loses less than a second of work.
@@ -47,6 +51,16 @@ data EditOptions {
   steps: Size?,                                    // stop after this many steps of the waves
   save_every: SaveInterval = usual_save_interval,  // save after this many steps
 }
+
+data PlanOptions {
+  clearance: LeastClearance?,  // find the shortest route that keeps this clearance instead
+  avoid: List<Area>,           // touch no cell of this X,Y or X,Y:X,Y
+}
+
+PlanOptions is cli.Cli { clearance as "--clearance N", avoid as "--avoid AREA" }
+
+// Some stage has no route, as its own line has already said.
+data NoRoute {}
 
 data BadLine { file: Text, number: Int }
 
@@ -123,9 +137,23 @@ fn show(edit sea: Chart, area: Area) {
   }
 }
 
+fn plan_trip(take sea: Chart, stops: Stops, options: PlanOptions) {
+  for stop in stops { sea.check_has(stop) }
+
+  var waters = Waters.of(sea, options.avoid), has_every_route = true
+  for stage in 1..stops.size {
+    (from, to) = (stops[stage - 1], stops[stage])
+    found = plans.plan(edit waters, from, to, options.clearance)
+    say(reports.plan(from, to, found))
+    if found is not :route(_, _) { has_every_route = false }
+  }
+
+  if not has_every_route { fail NoRoute {} }
+}
+
 fn run(folder: Path, cache: CachePages, command: Command) {
   // A query never changes the chart.
-  claim if command is :status | :at(_) | :route(_) | :show(_) {
+  claim if command is :status | :at(_) | :route(_) | :plan(_, _) | :show(_) {
     Pager.edit_page never called and Pager.commit never called
   }
 
@@ -142,6 +170,7 @@ fn run(folder: Path, cache: CachePages, command: Command) {
       var sea = Chart.of(Pager.open_to_read(folder, cache))
       say(reports.clearance(routes.clearance(edit sea, waypoints)))
     }
+    :plan(stops, options) => plan_trip(Chart.of(Pager.open_to_read(folder, cache)), stops, options)
     :show(area) => {
       var sea = Chart.of(Pager.open_to_read(folder, cache))
       show(edit sea, area else sea.header.tiling.bounds())
@@ -171,6 +200,7 @@ fn main() -> u8 {
       OffChart(e) => io.report(2, "shoal: {e}")
       BadLine(e) => io.report(2, "shoal: {e}")
       Damaged(e) => io.report(3, "shoal: {e}")
+      NoRoute(_) => 4
     }
   }
 

@@ -1,6 +1,7 @@
 // What the commands print.
 import ./chart { Header }
 import ./geometry { Spot }
+import ./plans { Plan }
 import ./routes { Clearance }
 import ./soundings { Nearest, Sounding }
 
@@ -66,6 +67,17 @@ pub fn clearance(found: Clearance) -> Text {
   }
 
   "clearance {answer}, {mark(found.is_settled)}"
+}
+
+pub fn plan(from: Spot, to: Spot, found: Plan) -> Text {
+  match found {
+    :route(waypoints, tightest) => {
+      listed = waypoints.map(spot => "{spot}").join(" ")
+      "{listed}: length {routes.length(waypoints)}, {clearance(tightest)}"
+    }
+    :too_tight(widest) => "{from} to {to}: no route, widest has {clearance(widest)}"
+    :no_way(is_settled) => "{from} to {to}: no route, {mark(is_settled)}"
+  }
 }
 
 // A shoal is #, and a cell with no distance is a dot. A ? follows each one that's unsettled.

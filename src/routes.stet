@@ -14,6 +14,12 @@ pub data Tightest { place: Int, spot: Spot, nearest: Nearest }
 // A settled clearance with no tightest spot means that the chart has no shoals.
 pub data Clearance { tightest: Tightest?, is_settled: Bool }
 
+pub fn length(waypoints: [Spot]) -> Int {
+  var steps = 0
+  for leg in 1..waypoints.size { steps += waypoints[leg - 1].steps_to(waypoints[leg]) }
+  steps
+}
+
 // Passes on the route's cells a few at a time, with the place of the first of them.
 fn each_stretch<E>(waypoints: Waypoints, visit: fn(Int, [Spot]) fails E) {
   visit(0, waypoints[..1])
