@@ -40,11 +40,53 @@ pub fn straighten(edit waters: Waters, turns: [Spot], kept: Room) -> List<Spot> 
       horizon += 1
     }
 
-    at += 1 + last_in_sight(edit waters, turns[at], turns[at + 1..horizon + 1], kept)
+    range = range_of_sight(waters, turns[at], turns[horizon], kept)
+    in_range = sailed[at + 1..horizon + 1].partition_point(steps => steps - sailed[at] <= range)
+    at += 1 + last_in_sight(edit waters, turns[at], turns[at + 1..at + 1 + in_range], kept)
     waypoints.push(turns[at])
   }
 
   waypoints
+}
+
+// How much of a leg's length is across, or how much is down.
+data Share { part: Int, whole: Int }
+
+// No clear leg from `from` into the area between it and `corner` is longer than this. Without it,
+// each bend of a narrow channel would try thousands of legs.
+//
+// It follows the two edges of the cone that clear legs lie in. A cell that's in the way of an edge
+// narrows the cone, until there's none left. The edges may lead far from any route, so it reads no
+// more tiles for them, and takes those that it hasn't read to be clear.
+fn range_of_sight(waters: Waters, from: Spot, corner: Spot, kept: Room) -> Int {
+  (run, rise) = ((corner.x - from.x).abs(), (corner.y - from.y).abs())
+  (east, south) = ((corner.x - from.x).sign(), (corner.y - from.y).sign())
+
+  // The least share of a clear leg that's across, and the least that's down.
+  var edges = [Share { part: 0, whole: 1 }; 2]
+  for steps in 1..=run + rise {
+    for side in 0..2 {
+      loop {
+        rounded = (2 * steps * edges[side].part + edges[side].whole) / (2 * edges[side].whole)
+        (across, down) = if side == 0 {
+          (rounded, steps - rounded)
+        } else {
+          (steps - rounded, rounded)
+        }
+
+        if across <= run and down <= rise {
+          room = waters.known_room(Spot { x: from.x + east * across, y: from.y + south * down })
+          if not (room is some(known) and known < kept) { break }
+        }
+
+        edges[side] = Share { part: 2 * rounded + 1, whole: 2 * steps }
+        [a, b] = edges
+        if a.part * b.whole + b.part * a.whole >= a.whole * b.whole { return steps - 1 }
+      }
+    }
+  }
+
+  run + rise
 }
 
 fn last_in_sight(edit waters: Waters, from: Spot, turns: [Spot], kept: Room) -> Size {

@@ -32,8 +32,11 @@ pub fn Waters.clearance(edit self, waypoints: Waypoints) -> Clearance {
 // So that a trip needs no more memory than its largest stage.
 pub fn Waters.forget_rooms(edit self) { @rooms = Grid.new() }
 
+// This is none until `room_at` has needed the spot's tile.
+pub fn Waters.known_room(self, spot: Spot) -> Room? { Int(try @rooms.at(spot)) }
+
 pub fn Waters.room_at(edit self, spot: Spot) -> Room {
-  if @rooms.at(spot) is some(room) { return Int(room) }
+  if @known_room(spot) is some(room) { return room }
 
   // Asking about such a cell mustn't read its tile, which may be damaged.
   if @bars(spot) { return 0 }
