@@ -49,11 +49,13 @@ fn widest(edit waters: Waters, from: Spot, to: Spot) -> Waypoints? {
   if at_ends == 0 { return none }
   if shortest(edit waters, from, to, at_ends) is some(found) { return found }
 
-  var kept = 0, too_much = at_ends
+  if not are_joined(edit waters, from, to, 1) { return none }
+
+  var kept = 1, too_much = at_ends
   while too_much - kept > 1 {
     middle = (kept + too_much) / 2
     if are_joined(edit waters, from, to, middle) { kept = middle } else { too_much = middle }
   }
 
-  if kept == 0 { none } else { shortest(edit waters, from, to, kept) }
+  shortest(edit waters, from, to, kept)
 }

@@ -20,11 +20,13 @@ type Search {
 // Returns the track's ends, and the cells between them where it turns. The ends have to be joined.
 pub fn shortest_track(edit waters: Waters, start: Spot, goal: Spot, kept: Room) -> List<Spot> {
   var search = Search { start, goal, kept, entries: Grid.new(), waiting: [start] }
-  var round = List<Spot>()
+
+  // One round may reach most of the chart, and these take a quarter of a Spot's memory.
+  var round = List<(u16, u16)>()
   loop {
     while search.waiting.pop() is some(spot) {
       if spot == goal { return search.trace() }
-      round.push(spot)
+      round.push((u16(spot.x), u16(spot.y)))
 
       // The last to be entered is tried first, so in open water the search runs straight on.
       best = spot.heading_to(goal)
@@ -34,7 +36,8 @@ pub fn shortest_track(edit waters: Waters, start: Spot, goal: Spot, kept: Room) 
     }
 
     if round.is_empty() { panic("the ends are joined") }
-    for spot in round {
+    for (x, y) in round {
+      spot = Spot { x, y }
       for heading in Heading.all {
         if not leads_nearer(spot, heading, goal) { search.enter(edit waters, spot, heading) }
       }
