@@ -277,7 +277,8 @@ pub fn Chart.advance(edit self, max_steps: Int) -> Size {
 }
 
 pub fn Chart.cell_at(edit self, spot: Spot) -> Cell? {
-  claim if succeeds { @is_same_as(old self) and @whole().area.has(spot) }
+  claim @is_same_as(old self)
+  claim if succeeds { @whole().area.has(spot) }
   claim if succeeds and @is_faithful() { result == @whole().at(spot) }
 
   @check_has(spot)
@@ -286,7 +287,8 @@ pub fn Chart.cell_at(edit self, spot: Spot) -> Cell? {
 }
 
 pub fn Chart.load(edit self, area: Area) -> Patch {
-  claim if succeeds { @is_same_as(old self) and result.area == area }
+  claim @is_same_as(old self)
+  claim if succeeds { result.area == area }
   claim if succeeds and @is_faithful() { is_piece_of(result, @whole()) }
 
   layout = @header.tiling

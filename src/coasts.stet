@@ -10,10 +10,17 @@ import ./waters { Room, Waters }
 pub data Shore { spot: Spot, side: Heading }
 
 pub fn are_joined(edit waters: Waters, from: Spot, to: Spot, kept: Room) -> Bool {
+  spec way = (old waters).fairway(kept)
+  claim if succeeds { waters.is_same_as(old waters) }
+  claim if succeeds and waters.sea.is_faithful() and result { way.has(from) }
+
   if waters.room_at(from) < kept or waters.room_at(to) < kept { return false }
 
   var a = from, b = to
   while a != b {
+    invariant waters.is_same_as(old waters)
+    invariant if waters.sea.is_faithful() { way.has(from) }
+
     if waters.step(a, a.heading_to(b), kept) is some(next) {
       a = next
     } else if waters.step(b, b.heading_to(a), kept) is some(next) {
@@ -30,6 +37,8 @@ pub fn are_joined(edit waters: Waters, from: Spot, to: Spot, kept: Room) -> Bool
 // are parted. Any of the four ways along the coasts may be far shorter than the others, as when one
 // end is in a small berth, so they take turns.
 fn go_around(edit waters: Waters, a: Spot, b: Spot, kept: Room) -> (Spot, Spot)? {
+  claim if succeeds { waters.is_same_as(old waters) }
+
   starts = [Shore { spot: a, side: a.heading_to(b) }, Shore { spot: b, side: b.heading_to(a) }]
   var clockwise = copy starts, counterclockwise = copy starts
   loop {
@@ -51,6 +60,8 @@ fn go_around(edit waters: Waters, a: Spot, b: Spot, kept: Room) -> (Spot, Spot)?
 // The next shore along a coast. Cells that meet only at a corner are one coast, as a leg can't slip
 // between them.
 fn follow(edit waters: Waters, shore: Shore, is_clockwise: Bool, kept: Room) -> Shore {
+  claim if succeeds { waters.is_same_as(old waters) }
+
   along = shore.side.turned(is_clockwise)
   ahead = waters.step(shore.spot, along, kept) else return Shore { ..shore, side: along }
   around = waters.step(ahead, shore.side, kept) else return Shore { ..shore, spot: ahead }

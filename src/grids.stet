@@ -6,8 +6,13 @@ import ./geometry { Area, Spot }
 const block_side = 64
 
 pub type Grid<T> { blocks: Map<Int, List<T>> = Map() }
+  claim every _, block in @blocks { block.size == block_side * block_side }
 
-pub fn Grid.new<T>() -> Grid<T> { Grid {} }
+pub fn Grid.new<T: Plain>() -> Grid<T> {
+  claim every spot: Spot { result.at(spot) is none }
+
+  Grid {}
+}
 
 fn block_at(spot: Spot) -> Int {
   spot.y / block_side * (geometry.max_side / block_side) + spot.x / block_side
@@ -16,6 +21,9 @@ fn block_at(spot: Spot) -> Int {
 fn position_of(spot: Spot) -> Int { spot.y % block_side * block_side + spot.x % block_side }
 
 pub fn block_around(spot: Spot) -> Area {
+  claim result.has(spot)
+  claim every other: Spot { result.has(other) == (block_at(other) == block_at(spot)) }
+
   (left, top) = (spot.x / block_side * block_side, spot.y / block_side * block_side)
   Area { left, top, right: left + block_side - 1, bottom: top + block_side - 1 }
 }
@@ -27,7 +35,11 @@ pub fn Grid.at<T: Plain>(self, spot: Spot) -> T? {
 }
 
 // Gives a value to every spot of the block that this one is in.
-pub fn Grid.fill_block<T: Plain>(edit self, spot: Spot, value_at: fn(Spot) -> T) {
+pub fn Grid.fill_block<T: Plain + Equal>(edit self, spot: Spot, value_at: fn(Spot) -> T) {
+  claim every other: Spot {
+    @at(other) == if block_around(spot).has(other) { value_at(other) } else { (old self).at(other) }
+  }
+
   Area { left, top, .. } = block_around(spot)
   @blocks[block_at(spot)] = List.filled_by(block_side * block_side, position => {
     value_at(Spot { x: left + position % block_side, y: top + position / block_side })

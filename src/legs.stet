@@ -111,6 +111,10 @@ pub fn cells_of_leg(from: Spot, to: Spot) -> List<Spot> {
 // The touched cells that are this many steps from `from`. They differ only where the line passes
 // exactly through a corner.
 pub fn cells_after(from: Spot, to: Spot, steps: Int) -> [Spot; 2] {
+  claim every cell: Spot {
+    if touches(from, to, cell) and from.steps_to(cell) == steps { result.has(cell) }
+  }
+
   length = from.steps_to(to)
   if length == 0 { return [from, from] }
 
@@ -119,10 +123,35 @@ pub fn cells_after(from: Spot, to: Spot, steps: Int) -> [Spot; 2] {
   (east, south) = ((to.x - from.x).sign(), (to.y - from.y).sign())
   fewer = (2 * steps * run + length - 1) / (2 * length)
   more = (2 * steps * run + length) / (2 * length)
+  prove every cell: Spot {
+    if touches(from, to, cell) and from.steps_to(cell) == steps {
+      is_between(from, to, cell)
+        and (size_of(cell.x - from.x) == fewer or size_of(cell.x - from.x) == more)
+    }
+  } by {
+    touching_by_steps(from, to, cell)
+    there_are_two_roundings(size_of(cell.x - from.x), steps * run, length)
+  }
+
   [
     Spot { x: from.x + east * fewer, y: from.y + south * (steps - fewer) },
     Spot { x: from.x + east * more, y: from.y + south * (steps - more) },
   ]
+}
+
+proof fn touching_by_steps(from: Spot, to: Spot, cell: Spot) {
+  (run, length) = (size_of(to.x - from.x), from.steps_to(to))
+  (across, steps) = (size_of(cell.x - from.x), from.steps_to(cell))
+  claim touches(from, to, cell)
+    == (is_between(from, to, cell) and 2 * size_of(across * length - steps * run) <= length)
+
+  cases from.x <= to.x, from.y <= to.y
+}
+
+proof fn there_are_two_roundings(rounded: Int, part: Int, whole: Int) {
+  require whole > 0, part >= 0, 2 * size_of(rounded * whole - part) <= whole
+  claim rounded == (2 * part + whole - 1) / (2 * whole)
+    or rounded == (2 * part + whole) / (2 * whole)
 }
 
 // When the line leaves its nth column or row, given the leg's extent in the other direction.

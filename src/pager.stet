@@ -186,6 +186,7 @@ pub fn Pager.edit_page(edit self, number: Int, change: fn(edit [u8])) {
 // Like `cached`, and notes for proofs whether the page is what it ought to be.
 fn Pager.hand_out(edit self, number: Int) -> Int {
   claim identical(@contents, old @contents)
+  claim if fails { @is_faithful == old @is_faithful }
   claim if succeeds {
     0 <= result < @cache.entries.size
       and @is_faithful

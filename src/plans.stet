@@ -2,7 +2,9 @@
 //
 // A leg touches a chain of neighboring cells that's just as long as it is, and each step of such a
 // chain is a leg. So the best chain of cells is as wide and as short as the best route.
+import ./clearances { is_tightest, route_cells }
 import ./coasts { are_joined }
+import ./fairways { is_safe }
 import ./geometry { Spot }
 import ./routes { Clearance, Waypoints }
 import ./sights { is_clear, straighten }
@@ -16,8 +18,32 @@ pub type Plan =
   | too_tight(widest: Clearance)  // No route keeps the clearance that was asked for.
   | no_way(is_settled: Bool)
 
+pub spec fn Plan.is_settled(self) -> Bool {
+  match self {
+    :route(_, clearance) | :too_tight(clearance) => clearance.is_settled
+    :no_way(is_settled) => is_settled
+  }
+}
+
 // The shortest route that keeps `least`, or if that's none, the shortest of the widest.
 pub fn plan(edit waters: Waters, from: Spot, to: Spot, least: LeastClearance?) -> Plan {
+  spec whole = (old waters).sea.whole()
+  claim if succeeds { waters.is_same_as(old waters) }
+
+  // A pilot is never sent over a shoal or an avoided cell, even while work is pending.
+  claim if succeeds and waters.sea.is_faithful() and result is :route(waypoints, _) {
+    waypoints.first() == from
+      and waypoints.last() == to
+      and is_safe(whole, waters.avoided, waypoints)
+  }
+
+  // The clearance is the one that `route` gives these waypoints.
+  claim if succeeds and waters.sea.is_faithful() and result is :route(waypoints, clearance) {
+    is_tightest(whole, route_cells(waypoints), route_cells(waypoints).size, clearance.tightest)
+  }
+
+  claim if succeeds { result.is_settled() == waters.sea.is_settled() }
+
   waters.forget_rooms()
 
   // Neither stop's tile is needed to say so.
@@ -35,6 +61,12 @@ pub fn plan(edit waters: Waters, from: Spot, to: Spot, least: LeastClearance?) -
 }
 
 fn shortest(edit waters: Waters, from: Spot, to: Spot, kept: Room) -> Waypoints? {
+  spec way = (old waters).fairway(kept)
+  claim if succeeds { waters.is_same_as(old waters) }
+  claim if succeeds and waters.sea.is_faithful() and result is some(found) {
+    way.has_route(from, to, found)
+  }
+
   if is_clear(edit waters, from, to, kept) {
     return if from == to { [from] } else { [from, to] }
   }
@@ -44,6 +76,11 @@ fn shortest(edit waters: Waters, from: Spot, to: Spot, kept: Room) -> Waypoints?
 }
 
 fn widest(edit waters: Waters, from: Spot, to: Spot) -> Waypoints? {
+  claim if succeeds { waters.is_same_as(old waters) }
+  claim if succeeds and waters.sea.is_faithful() and result is some(found) {
+    waters.fairway(1).has_route(from, to, found)
+  }
+
   // No route is wider than its ends, and most are no narrower.
   at_ends = min(waters.room_at(from), waters.room_at(to))
   if at_ends == 0 { return none }

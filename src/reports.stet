@@ -70,6 +70,8 @@ pub fn clearance(found: Clearance) -> Text {
 }
 
 pub fn plan(from: Spot, to: Spot, found: Plan) -> Text {
+  claim result.ends_with(if found.is_settled() { ", settled" } else { ", unsettled" })
+
   match found {
     :route(waypoints, tightest) => {
       listed = waypoints.map(spot => "{spot}").join(" ")

@@ -68,7 +68,7 @@ pub fn clearance(edit sea: Chart, waypoints: Waypoints) -> Clearance {
 pub fn find_tightest(edit sea: Chart, waypoints: Waypoints) -> Tightest? {
   spec route = route_cells(waypoints)
   spec whole = (old sea).whole()
-  claim if succeeds { sea.is_same_as(old sea) }
+  claim sea.is_same_as(old sea)
   claim if succeeds and sea.is_faithful() { is_tightest(whole, route, route.size, result) }
 
   var tightest: Tightest? = none

@@ -1,17 +1,35 @@
 // Which legs are clear, and the few of them that a pilot needs in place of a track's many turns.
 import ./geometry { Spot }
-import ./legs { cells_after }
+import ./legs { cells_after, touches }
 import ./waters { Room, Waters }
 
 pub fn is_clear(edit waters: Waters, from: Spot, to: Spot, kept: Room) -> Bool {
+  claim if succeeds { waters.is_same_as(old waters) }
+  claim if succeeds and waters.sea.is_faithful() and result {
+    waters.fairway(kept).has_leg(from, to)
+  }
+
   find_obstacle(edit waters, from, to, kept, 0) is none
 }
 
 // How many steps along a leg there's a cell with too little room. It looks outward from `guess`.
 fn find_obstacle(edit waters: Waters, from: Spot, to: Spot, kept: Room, guess: Size) -> Size? {
+  spec way = (old waters).fairway(kept)
+  claim if succeeds { waters.is_same_as(old waters) }
+  claim if succeeds and waters.sea.is_faithful() and result is none { way.has_leg(from, to) }
+
   length = from.steps_to(to)
   middle = min(guess, length)
-  for offset in 0..=length {
+  for offset in 0..length + 1 {
+    invariant waters.is_same_as(old waters)
+    invariant every cell: Spot {
+      if waters.sea.is_faithful()
+          and touches(from, to, cell)
+          and middle - offset <= from.steps_to(cell) < middle + offset {
+        way.has(cell)
+      }
+    }
+
     for steps in [middle + offset, middle - offset - 1] {
       if 0 <= steps <= length {
         for cell in cells_after(from, to, steps) {
@@ -27,6 +45,12 @@ fn find_obstacle(edit waters: Waters, from: Spot, to: Spot, kept: Room, guess: S
 // Goes from each waypoint to the last of a shortest track's turns that's in sight, so that none of
 // the waypoints can be skipped.
 pub fn straighten(edit waters: Waters, turns: [Spot], kept: Room) -> List<Spot> {
+  spec way = (old waters).fairway(kept)
+  claim if succeeds { waters.is_same_as(old waters) and turns.size > 0 }
+  claim if succeeds and waters.sea.is_faithful() and way.has(turns[0]) {
+    way.has_route(turns[0], turns[turns.size - 1], result)
+  }
+
   var sailed: List<Int> = [0]
   for turn in 1..turns.size {
     sailed.push(sailed[turn - 1] + turns[turn - 1].steps_to(turns[turn]))
@@ -34,6 +58,11 @@ pub fn straighten(edit waters: Waters, turns: [Spot], kept: Room) -> List<Spot> 
 
   var waypoints: List<Spot> = [turns[0]], at = 0, horizon = 0
   while at < turns.size - 1 {
+    invariant waters.is_same_as(old waters) and 0 <= at < turns.size
+    invariant if waters.sea.is_faithful() and way.has(turns[0]) {
+      way.has_route(turns[0], turns[at], waypoints)
+    }
+
     // Once the track has doubled back, a clear leg would be shorter than it, so there can't be one.
     while horizon < turns.size - 1
         and sailed[horizon + 1] - sailed[at] == turns[at].steps_to(turns[horizon + 1]) {
@@ -90,6 +119,11 @@ fn range_of_sight(waters: Waters, from: Spot, corner: Spot, kept: Room) -> Int {
 }
 
 fn last_in_sight(edit waters: Waters, from: Spot, turns: [Spot], kept: Room) -> Size {
+  claim if succeeds { waters.is_same_as(old waters) and result < turns.size }
+  claim if succeeds and waters.sea.is_faithful() {
+    waters.fairway(kept).has_leg(from, turns[result])
+  }
+
   // What hides one turn is likely to be at or near what hid the last.
   var guess = 0
   for index, turn in reverse turns {

@@ -31,7 +31,8 @@ pub spec fn answer_at(whole: Patch, spot: Spot) -> Nearest? {
 }
 
 pub fn nearest_to(edit sea: Chart, spot: Spot) -> Nearest? {
-  claim if succeeds { sea.is_same_as(old sea) and sea.whole().area.has(spot) }
+  claim sea.is_same_as(old sea)
+  claim if succeeds { sea.whole().area.has(spot) }
   claim if succeeds and sea.is_faithful() { result == answer_at(sea.whole(), spot) }
 
   cell = try sea.cell_at(spot)

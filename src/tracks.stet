@@ -19,6 +19,9 @@ type Search {
 
 // Returns the track's ends, and the cells between them where it turns. The ends have to be joined.
 pub fn shortest_track(edit waters: Waters, start: Spot, goal: Spot, kept: Room) -> List<Spot> {
+  claim if succeeds { waters.is_same_as(old waters) }
+  claim if succeeds { result.first() == start and result.last() == goal }
+
   var search = Search { start, goal, kept, entries: Grid.new(), waiting: [start] }
 
   // One round may reach most of the chart, and these take a quarter of a Spot's memory.
@@ -63,8 +66,12 @@ fn Search.enter(edit self, edit waters: Waters, from: Spot, heading: Heading) {
 }
 
 fn Search.trace(self) -> List<Spot> {
+  claim result.first() == @start and result.last() == @goal
+
   var turns = List<Spot>(), spot = @goal, leaving: Heading? = none
   while spot != @start {
+    invariant if turns.is_empty() { spot == @goal and leaving is none } else { turns[0] == @goal }
+
     some(some(heading)) = @entries.at(spot) else panic("each cell on the track was entered")
     if heading != leaving { turns.push(spot) }
     (spot, leaving) = (Spot { x: spot.x - heading.across, y: spot.y - heading.down }, heading)
