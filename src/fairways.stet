@@ -4,6 +4,7 @@ import ./edits { covers }
 import ./geometry { Area, Heading, Spot }
 import ./legs
 import ./soundings { answer_at }
+import ./soundness { steps }
 import ./waters { open_water }
 import ./waves { Patch }
 
@@ -33,6 +34,15 @@ pub spec fn Fairway.has_route(self, from: Spot, to: Spot, waypoints: [Spot]) -> 
     and waypoints.last() == to
     and @has(from)
     and every leg in 1..waypoints.size { @has_leg(waypoints[leg - 1], waypoints[leg]) }
+}
+
+pub spec fn length_of(waypoints: [Spot]) -> Int {
+  last = waypoints.size - 1
+  if last <= 0 {
+    0
+  } else {
+    length_of(waypoints[..last]) + steps(waypoints[last - 1], waypoints[last])
+  }
 }
 
 // The route stays on the chart, and touches no shoal and no avoided cell.

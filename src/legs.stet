@@ -139,6 +139,35 @@ pub fn cells_after(from: Spot, to: Spot, steps: Int) -> [Spot; 2] {
   ]
 }
 
+// The cell is a step from another touched one, which is nearer to the start.
+pub spec fn follows(from: Spot, to: Spot, before: Spot, cell: Spot) -> Bool {
+  touches(from, to, before)
+    and before.steps_to(cell) == 1
+    and from.steps_to(before) == from.steps_to(cell) - 1
+}
+
+pub proof fn a_leg_is_a_chain(from: Spot, to: Spot, cell: Spot) {
+  require touches(from, to, cell), cell != from
+  claim any before: Spot { follows(from, to, before, cell) }
+
+  (run, rise) = (size_of(to.x - from.x), size_of(to.y - from.y))
+  (across, down) = (size_of(cell.x - from.x), size_of(cell.y - from.y))
+  touching_by_turns(from, to, cell)
+
+  // The line came in by whichever side it crossed last.
+  if across > 0 and (down == 0 or leaves(down - 1, run) <= leaves(across - 1, rise)) {
+    before = Spot { ..cell, x: if from.x < cell.x { cell.x - 1 } else { cell.x + 1 } }
+    prove size_of(before.x - from.x) == across - 1
+    touching_by_turns(from, to, before)
+    prove follows(from, to, before, cell)
+  } else {
+    before = Spot { ..cell, y: if from.y < cell.y { cell.y - 1 } else { cell.y + 1 } }
+    prove size_of(before.y - from.y) == down - 1
+    touching_by_turns(from, to, before)
+    prove follows(from, to, before, cell)
+  }
+}
+
 proof fn touching_by_steps(from: Spot, to: Spot, cell: Spot) {
   (run, length) = (size_of(to.x - from.x), from.steps_to(to))
   (across, steps) = (size_of(cell.x - from.x), from.steps_to(cell))

@@ -2,6 +2,7 @@
 // any cell that it touches.
 import ./chart { Chart }
 import ./clearances { is_clearance, is_right_clearance, is_safe_up_to, is_tightest, route_cells }
+import ./fairways { length_of }
 import ./geometry { Spot }
 import ./legs { cells_of_leg }
 import ./soundings { Nearest, Probe, batch_size, nearest_to, safe_among }
@@ -15,8 +16,15 @@ pub data Tightest { place: Int, spot: Spot, nearest: Nearest }
 pub data Clearance { tightest: Tightest?, is_settled: Bool }
 
 pub fn length(waypoints: [Spot]) -> Int {
+  claim result == length_of(waypoints)
+
   var steps = 0
-  for leg in 1..waypoints.size { steps += waypoints[leg - 1].steps_to(waypoints[leg]) }
+  for leg in 1..waypoints.size {
+    invariant steps == length_of(waypoints[..min(leg, waypoints.size)])
+
+    steps += waypoints[leg - 1].steps_to(waypoints[leg])
+  }
+
   steps
 }
 
