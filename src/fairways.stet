@@ -45,6 +45,12 @@ pub spec fn length_of(waypoints: [Spot]) -> Int {
   }
 }
 
+pub spec fn Fairway.is_shortest(self, from: Spot, to: Spot, waypoints: [Spot]) -> Bool {
+  @has_route(from, to, waypoints) and every other: List<Spot> {
+    if @has_route(from, to, other) { length_of(other) >= length_of(waypoints) }
+  }
+}
+
 // The route stays on the chart, and touches no shoal and no avoided cell.
 pub spec fn is_safe(whole: Patch, avoided: [Area], waypoints: [Spot]) -> Bool {
   every cell: Spot {

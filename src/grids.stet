@@ -47,7 +47,14 @@ pub fn Grid.fill_block<T: Plain + Equal>(edit self, spot: Spot, value_at: fn(Spo
 }
 
 // If the spot's block hasn't been filled, the rest of it gets `blank`.
-pub fn Grid.put<T: Plain>(edit self, spot: Spot, value: T, blank: T) {
+pub fn Grid.put<T: Plain + Equal>(edit self, spot: Spot, value: T, blank: T) {
+  claim @at(spot) == value
+  claim every other: Spot {
+    if other != spot {
+      @at(other) == (old self).at(other) or ((old self).at(other) is none and @at(other) == blank)
+    }
+  }
+
   edit block =
     @blocks.get_or_insert_by(block_at(spot), () => List.filled(block_side * block_side, blank))
   block[position_of(spot)] = value

@@ -9,6 +9,7 @@ import ./geometry { Spot }
 import ./routes { Clearance, Waypoints }
 import ./sights { is_clear, straighten }
 import ./tracks { shortest_track }
+import ./walks
 import ./waters { Room, Waters, open_water }
 
 pub type LeastClearance = Int where it >= 1
@@ -64,15 +65,21 @@ fn shortest(edit waters: Waters, from: Spot, to: Spot, kept: Room) -> Waypoints?
   spec way = (old waters).fairway(kept)
   claim if succeeds { waters.is_same_as(old waters) }
   claim if succeeds and waters.sea.is_faithful() and result is some(found) {
-    way.has_route(from, to, found)
+    way.is_shortest(from, to, found)
   }
 
+  proof walks.routes_are_no_better(way, from, to, 0)
   if is_clear(edit waters, from, to, kept) {
     return if from == to { [from] } else { [from, to] }
   }
 
   if not are_joined(edit waters, from, to, kept) { return none }
-  straighten(edit waters, shortest_track(edit waters, from, to, kept), kept)
+
+  track = shortest_track(edit waters, from, to, kept)
+  proof walks.routes_are_no_better(way, from, to, track.length)
+  waypoints = straighten(edit waters, track.turns, kept)
+  if routes.length(waypoints) != track.length { panic("the legs are as short as the track") }
+  waypoints
 }
 
 fn widest(edit waters: Waters, from: Spot, to: Spot) -> Waypoints? {

@@ -3,8 +3,11 @@
 // A step either leads nearer to the goal, or is a detour that makes the way two steps longer. The
 // search goes in rounds, and each reaches the cells that need one more detour than the last round's
 // did. This is Hadlock's form of A*.
+import ./fairways { Fairway }
 import ./geometry { Heading, Spot }
 import ./grids { Grid }
+import ./soundness { steps }
+import ./walks { Count, needs, reaches }
 import ./waters { Room, Waters }
 
 type Search {
@@ -17,52 +20,94 @@ type Search {
   waiting: List<Spot>,
 }
 
-// Returns the track's ends, and the cells between them where it turns. The ends have to be joined.
-pub fn shortest_track(edit waters: Waters, start: Spot, goal: Spot, kept: Room) -> List<Spot> {
+// `turns` has the track's ends, and the cells between them where it turns.
+pub data Track { turns: List<Spot>, length: Int }
+
+// The ends have to be joined.
+pub fn shortest_track(edit waters: Waters, start: Spot, goal: Spot, kept: Room) -> Track {
+  spec way = (old waters).fairway(kept)
   claim if succeeds { waters.is_same_as(old waters) }
-  claim if succeeds { result.first() == start and result.last() == goal }
+  claim if succeeds {
+    result.turns.first() == start and result.turns.last() == goal
+  }
+
+  claim if succeeds and waters.sea.is_faithful() { needs(way, start, goal, result.length) }
 
   var search = Search { start, goal, kept, entries: Grid.new(), waiting: [start] }
-
-  // One round may reach most of the chart, and these take a quarter of a Spot's memory.
-  var round = List<(u16, u16)>()
+  var length = start.steps_to(goal)
+  proof no_walk_beats_a_leg(way, start, goal)
   loop {
-    while search.waiting.pop() is some(spot) {
-      if spot == goal { return search.trace() }
-      round.push((u16(spot.x), u16(spot.y)))
+    invariant waters.is_same_as(old waters)
+    invariant search.start == start and search.goal == goal and search.kept == kept
+    invariant if waters.sea.is_faithful() { search.is_under_way(way, length, []) }
 
-      // The last to be entered is tried first, so in open water the search runs straight on.
-      best = spot.heading_to(goal)
-      for heading in [best.turned(true), best.turned(false), best] {
-        if leads_nearer(spot, heading, goal) { search.enter(edit waters, spot, heading) }
+    // One round may reach most of the chart, and these take a quarter of a Spot's memory.
+    var round = List<(u16, u16)>()
+    while search.waiting.pop() is some(spot) {
+      invariant waters.is_same_as(old waters)
+      invariant search.start == start and search.goal == goal and search.kept == kept
+      invariant if waters.sea.is_faithful() { search.is_under_way(way, length, round) }
+      invariant every other: Spot {
+        if waters.sea.is_faithful() and is_in(round, other) {
+          is_beyond(way, start, goal, other, length)
+        }
       }
+
+      if spot == goal { return Track { turns: search.trace(), length } }
+      round.push((u16(spot.x), u16(spot.y)))
+      search.go_on(edit waters, spot, is_detour: false)
     }
 
     if round.is_empty() { panic("the ends are joined") }
-    for (x, y) in round {
-      spot = Spot { x, y }
-      for heading in Heading.all {
-        if not leads_nearer(spot, heading, goal) { search.enter(edit waters, spot, heading) }
-      }
+    proof if waters.sea.is_faithful() { the_rest_needs_a_detour(search, way, length, round) }
+    length += 2
+    for done, (x, y) in round {
+      invariant waters.is_same_as(old waters)
+      invariant search.start == start and search.goal == goal and search.kept == kept
+      invariant if waters.sea.is_faithful() { search.is_under_way(way, length, round[done..]) }
+
+      search.go_on(edit waters, Spot { x, y }, is_detour: true)
     }
-
-    round.clear()
   }
-}
-
-fn leads_nearer(spot: Spot, heading: Heading, goal: Spot) -> Bool {
-  heading.across * (goal.x - spot.x) + heading.down * (goal.y - spot.y) > 0
 }
 
 fn Search.has_reached(self, spot: Spot) -> Bool {
   spot == @start or @entries.at(spot) is some(some(_))
 }
 
-fn Search.enter(edit self, edit waters: Waters, from: Spot, heading: Heading) {
-  next = from.next(heading) else return
-  if @has_reached(next) or waters.room_at(next) < @kept { return }
-  @entries.put(next, heading, none)
-  @waiting.push(next)
+// Takes either the detours from a cell, or its steps toward the goal.
+fn Search.go_on(edit self, edit waters: Waters, from: Spot, is_detour: Bool) {
+  spec way = (old waters).fairway(old @kept)
+  claim if succeeds { waters.is_same_as(old waters) and @is_later_than(old self) }
+  claim if succeeds and waters.sea.is_faithful() { @has_gone_on(way, from, is_detour) }
+
+  // The last to be entered is tried first, so in open water the search runs straight on.
+  best = from.heading_to(@goal)
+  headings = [best.turned(true).turned(true), best.turned(true), best.turned(false), best]
+  prove every heading: Heading { headings.has(heading) }
+  for done, heading in headings {
+    invariant waters.is_same_as(old waters) and @is_later_than(old self)
+    invariant every earlier in headings[..done] {
+      if waters.sea.is_faithful() and way.step(from, earlier) is some(next) {
+        @has_reached(next) or @is_detour(from, next) != is_detour
+      }
+    }
+
+    next = from.next(heading) else continue
+    if @is_detour(from, next) != is_detour or @has_reached(next) { continue }
+    if waters.room_at(next) >= @kept {
+      @entries.put(next, heading, none)
+      @waiting.push(next)
+    }
+  }
+
+  prove every next: Spot {
+    if steps(from, next) == 1 { from.next(from.heading_to(next)) == next }
+  }
+}
+
+fn Search.is_detour(self, from: Spot, next: Spot) -> Bool {
+  next.steps_to(@goal) > from.steps_to(@goal)
 }
 
 fn Search.trace(self) -> List<Spot> {
@@ -80,4 +125,116 @@ fn Search.trace(self) -> List<Spot> {
   turns.push(@start)
   turns.reverse()
   turns
+}
+
+// It has only reached more cells, and each of those is waiting.
+spec fn Search.is_later_than(self, before: Search) -> Bool {
+  @start == before.start
+    and @goal == before.goal
+    and @kept == before.kept
+    and (every spot: Spot {
+      if before.has_reached(spot) { @has_reached(spot) }
+    })
+    and every spot: Spot {
+      @waiting.has(spot)
+        == (before.waiting.has(spot) or (@has_reached(spot) and not before.has_reached(spot)))
+    }
+}
+
+spec fn Search.has_gone_on(self, way: Fairway, from: Spot, is_detour: Bool) -> Bool {
+  every next: Spot {
+    if steps(from, next) == 1 and way.has(next) and @is_detour(from, next) == is_detour {
+      @has_reached(next)
+    }
+  }
+}
+
+spec fn is_in(round: [(u16, u16)], spot: Spot) -> Bool { round.has((u16(spot.x), u16(spot.y))) }
+
+// No way to the goal through this cell is shorter than `length`.
+spec fn is_beyond(way: Fairway, start: Spot, goal: Spot, spot: Spot, length: Int) -> Bool {
+  needs(way, start, spot, length - steps(spot, goal))
+}
+
+// No shorter way lies ahead, and each step that hasn't been taken is still to be tried.
+spec fn Search.is_under_way(self, way: Fairway, length: Int, round: [(u16, u16)]) -> Bool {
+  (every spot: Spot {
+    if @waiting.has(spot) or not @has_reached(spot) { is_beyond(way, @start, @goal, spot, length) }
+  })
+    and every spot: Spot, next: Spot {
+      if @has_reached(spot)
+          and steps(spot, next) == 1
+          and way.has(next)
+          and not @has_reached(next) {
+        @waiting.has(spot) or (is_in(round, spot) and @is_detour(spot, next))
+      }
+    }
+}
+
+proof fn no_walk_beats_a_leg(way: Fairway, start: Spot, goal: Spot) {
+  claim every spot: Spot { is_beyond(way, start, goal, spot, steps(start, goal)) } by {
+    prove every count: Count {
+      if reaches(way, start, spot, count.value) { count.value >= steps(start, spot) }
+    } by {
+      walks.a_walk_is_no_shorter_than_a_leg(way, start, spot, count.value)
+    }
+  }
+}
+
+proof fn the_rest_needs_a_detour(search: Search, way: Fairway, length: Int, round: [(u16, u16)]) {
+  require search.waiting.is_empty(), search.is_under_way(way, length, round)
+  require every spot: Spot {
+    if is_in(round, spot) { is_beyond(way, search.start, search.goal, spot, length) }
+  }
+
+  claim search.is_under_way(way, length + 2, round)
+
+  prove every spot: Spot {
+    if not search.has_reached(spot) { is_beyond(way, search.start, search.goal, spot, length + 2) }
+  } by {
+    prove every count: Count {
+      if reaches(way, search.start, spot, count.value) {
+        count.value + steps(spot, search.goal) >= length + 2
+      }
+    } by {
+      a_walk_leaves_by_a_detour(search, way, length, round, spot, count.value)
+    }
+  }
+}
+
+proof fn a_walk_leaves_by_a_detour(
+  search: Search,
+  way: Fairway,
+  length: Int,
+  round: [(u16, u16)],
+  end: Spot,
+  count: Int,
+) {
+  require search.waiting.is_empty(), search.is_under_way(way, length, round)
+  require every spot: Spot {
+    if is_in(round, spot) { is_beyond(way, search.start, search.goal, spot, length) }
+  }
+
+  require reaches(way, search.start, end, count), not search.has_reached(end)
+  claim count + steps(end, search.goal) >= length + 2
+  decreases count
+
+  prove every before: Spot {
+    if count > 0 and steps(before, end) == 1 and reaches(way, search.start, before, count - 1) {
+      count + steps(end, search.goal) >= length + 2
+    }
+  } by {
+    if search.has_reached(before) {
+      prove is_in(round, before) and search.is_detour(before, end)
+      walks.a_walk_counts(
+        way,
+        search.start,
+        before,
+        Count { value: count - 1 },
+        length - steps(before, search.goal),
+      )
+    } else {
+      a_walk_leaves_by_a_detour(search, way, length, round, before, count - 1)
+    }
+  }
 }

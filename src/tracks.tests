@@ -9,7 +9,7 @@ test "a track stays in open cells, and is as short as a flood finds" (maze: Maze
   var (waters, open) = maze.build()
   start = maze.spot(pick)
   for goal, fewest_steps in flood(open, start) {
-    turns = shortest_track(edit waters, start, goal, 1)
+    Track { turns, length: claimed } = shortest_track(edit waters, start, goal, 1)
     expect turns.first() == start and turns.last() == goal
 
     var length = 0
@@ -20,6 +20,6 @@ test "a track stays in open cells, and is as short as a flood finds" (maze: Maze
       length += steps_between(from, to)
     }
 
-    expect length == fewest_steps
+    expect length == fewest_steps and claimed == fewest_steps
   }
 }
