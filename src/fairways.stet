@@ -51,6 +51,10 @@ pub spec fn Fairway.is_shortest(self, from: Spot, to: Spot, waypoints: [Spot]) -
   }
 }
 
+pub spec fn Fairway.has_no_route(self, from: Spot, to: Spot) -> Bool {
+  every waypoints: List<Spot> { not @has_route(from, to, waypoints) }
+}
+
 // The route stays on the chart, and touches no shoal and no avoided cell.
 pub spec fn is_safe(whole: Patch, avoided: [Area], waypoints: [Spot]) -> Bool {
   every cell: Spot {

@@ -68,12 +68,15 @@ fn shortest(edit waters: Waters, from: Spot, to: Spot, kept: Room) -> Waypoints?
     way.is_shortest(from, to, found)
   }
 
+  claim if succeeds and waters.sea.is_faithful() and result is none { way.has_no_route(from, to) }
+
   proof walks.routes_are_no_better(way, from, to, 0)
   if is_clear(edit waters, from, to, kept) {
     return if from == to { [from] } else { [from, to] }
   }
 
   if not are_joined(edit waters, from, to, kept) { return none }
+  proof if waters.sea.is_faithful() { walks.joined_both_ways(way, from, to) }
 
   track = shortest_track(edit waters, from, to, kept)
   proof walks.routes_are_no_better(way, from, to, track.length)

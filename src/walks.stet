@@ -102,7 +102,7 @@ pub proof fn joined_both_ways(way: Fairway, a: Spot, b: Spot) {
   joined_through(way, b, b, a)
 }
 
-pub proof fn one_more_step(way: Fairway, from: Spot, spot: Spot, next: Spot) {
+proof fn one_more_step(way: Fairway, from: Spot, spot: Spot, next: Spot) {
   require joins(way, from, spot), steps(spot, next) == 1, way.has(next)
   claim joins(way, from, next)
 
@@ -110,6 +110,20 @@ pub proof fn one_more_step(way: Fairway, from: Spot, spot: Spot, next: Spot) {
     if reaches(way, from, spot, count.value) { joins(way, from, next) }
   } by {
     a_walk_counts(way, from, next, Count { value: count.value + 1 }, 0)
+  }
+}
+
+pub proof fn going_on(way: Fairway, from: Spot, spot: Spot, next: Spot) {
+  require joins(way, from, spot)
+  claim if joins(way, spot, next) or (steps(spot, next) == 1 and way.has(next)) {
+    joins(way, from, next)
+  }
+
+  if joins(way, spot, next) {
+    joined_both_ways(way, spot, next)
+    joined_through(way, from, spot, next)
+  } else if steps(spot, next) == 1 and way.has(next) {
+    one_more_step(way, from, spot, next)
   }
 }
 
