@@ -1,10 +1,12 @@
 // What a plan has to be. Nothing here is built into the program.
-import ./clearances { is_on_route }
+import ./clearances { is_on_route, is_tightest, route_cells }
 import ./edits { covers }
+import ./exactness
 import ./geometry { Area, Heading, Spot }
 import ./legs
+import ./routes { Tightest }
 import ./soundings { answer_at }
-import ./soundness { steps }
+import ./soundness { is_sound, steps }
 import ./waters { open_water }
 import ./waves { Patch }
 
@@ -55,6 +57,12 @@ pub spec fn Fairway.has_no_route(self, from: Spot, to: Spot) -> Bool {
   every waypoints: List<Spot> { not @has_route(from, to, waypoints) }
 }
 
+pub proof fn a_route_has_its_ends(way: Fairway, from: Spot, to: Spot) {
+  claim if not (way.has(from) and way.has(to)) { way.has_no_route(from, to) }
+
+  prove every before: Spot { legs.touches(before, to, to) }
+}
+
 // The route stays on the chart, and touches no shoal and no avoided cell.
 pub spec fn is_safe(whole: Patch, avoided: [Area], waypoints: [Spot]) -> Bool {
   every cell: Spot {
@@ -70,5 +78,80 @@ pub proof fn a_route_in_a_fairway_is_safe(way: Fairway, from: Spot, to: Spot, wa
 
   prove every cell: Spot {
     if is_on_route(waypoints, cell) { way.has(cell) }
+  }
+}
+
+// This is the tightest spot that `route` finds.
+pub spec fn is_tightest_of(whole: Patch, waypoints: [Spot], found: Tightest?) -> Bool {
+  is_tightest(whole, route_cells(waypoints), route_cells(waypoints).size, found)
+}
+
+pub spec fn width_of(found: Tightest?) -> Int {
+  if found is some(tightest) { tightest.nearest.distance } else { open_water }
+}
+
+// No route has more clearance than this one, and none that has as much is shorter.
+pub spec fn is_widest(
+  whole: Patch,
+  avoided: List<Area>,
+  from: Spot,
+  to: Spot,
+  waypoints: [Spot],
+  found: Tightest?,
+) -> Bool {
+  is_tightest_of(whole, waypoints, found)
+    and Fairway { whole, avoided, kept: width_of(found) }.is_shortest(from, to, waypoints)
+    and Fairway { whole, avoided, kept: width_of(found) + 1 }.has_no_route(from, to)
+}
+
+pub proof fn a_route_keeps_just_its_clearance(
+  way: Fairway,
+  from: Spot,
+  to: Spot,
+  waypoints: [Spot],
+  found: Tightest?,
+) {
+  require way.has_route(from, to, waypoints),
+    way.kept >= 1,
+    is_tightest_of(way.whole, waypoints, found)
+  claim width_of(found) >= way.kept
+  claim if width_of(found) > way.kept {
+    Fairway { ..way, kept: way.kept + 1 }.has_route(from, to, waypoints)
+  }
+
+  prove every cell: Spot {
+    if is_on_route(waypoints, cell) { way.has(cell) }
+  }
+
+  prove is_on_route(waypoints, from)
+
+  if found is some(tightest) { prove route_cells(waypoints).has(tightest.spot) }
+  prove every cell: Spot {
+    if is_on_route(waypoints, cell) { room_of(way.whole, way.avoided, cell) >= width_of(found) }
+  } by {
+    prove route_cells(waypoints).has(cell)
+  }
+}
+
+// What a fresh calculation gives for a fairway. It depends only on where the shoals are.
+pub spec fn goes_by_the_shoals(whole: Patch, avoided: List<Area>) -> Bool {
+  every kept in 1..=open_water {
+    every spot: Spot {
+      Fairway { whole, avoided, kept }.has(spot)
+        == (whole.area.has(spot) and not covers(avoided, spot) and every shoal: Spot {
+          if whole.is_shoal(shoal) { steps(spot, shoal) >= kept }
+        })
+    }
+  }
+}
+
+pub proof fn a_settled_chart_goes_by_the_shoals(whole: Patch, avoided: List<Area>) {
+  require is_sound(whole), exactness.is_settled(whole)
+  claim goes_by_the_shoals(whole, avoided)
+
+  prove every spot: Spot {
+    if whole.area.has(spot) { exactness.is_exact(whole, spot) }
+  } by {
+    exactness.a_settled_patch_is_exact(whole, spot)
   }
 }

@@ -2,15 +2,15 @@
 //
 // A leg touches a chain of neighboring cells that's just as long as it is, and each step of such a
 // chain is a leg. So the best chain of cells is as wide and as short as the best route.
-import ./clearances { is_tightest, route_cells }
 import ./coasts { are_joined }
-import ./fairways { is_safe }
-import ./geometry { Spot }
+import ./fairways { Fairway, goes_by_the_shoals, is_safe, is_tightest_of, is_widest, width_of }
+import ./geometry { Area, Spot }
 import ./routes { Clearance, Waypoints }
 import ./sights { is_clear, straighten }
 import ./tracks { shortest_track }
 import ./walks
 import ./waters { Room, Waters, open_water }
+import ./waves { Patch }
 
 pub type LeastClearance = Int where it >= 1
 
@@ -26,6 +26,28 @@ pub spec fn Plan.is_settled(self) -> Bool {
   }
 }
 
+// What a stage has to get, by what the cells hold so far.
+pub spec fn is_best(
+  whole: Patch,
+  avoided: List<Area>,
+  from: Spot,
+  to: Spot,
+  least: LeastClearance?,
+  found: Plan,
+) -> Bool {
+  way = Fairway { whole, avoided, kept: min(least else 1, open_water) }
+  match found {
+    :route(waypoints, clearance) if least is none =>
+      is_widest(whole, avoided, from, to, waypoints, clearance.tightest)
+    :route(waypoints, clearance) =>
+      way.is_shortest(from, to, waypoints) and is_tightest_of(whole, waypoints, clearance.tightest)
+    :too_tight(clearance) => way.has_no_route(from, to) and any waypoints: Waypoints {
+      is_widest(whole, avoided, from, to, waypoints, clearance.tightest)
+    }
+    :no_way(_) => Fairway { ..way, kept: 1 }.has_no_route(from, to)
+  }
+}
+
 // The shortest route that keeps `least`, or if that's none, the shortest of the widest.
 pub fn plan(edit waters: Waters, from: Spot, to: Spot, least: LeastClearance?) -> Plan {
   spec whole = (old waters).sea.whole()
@@ -38,14 +60,22 @@ pub fn plan(edit waters: Waters, from: Spot, to: Spot, least: LeastClearance?) -
       and is_safe(whole, waters.avoided, waypoints)
   }
 
-  // The clearance is the one that `route` gives these waypoints.
-  claim if succeeds and waters.sea.is_faithful() and result is :route(waypoints, clearance) {
-    is_tightest(whole, route_cells(waypoints), route_cells(waypoints).size, clearance.tightest)
+  claim if succeeds and waters.sea.is_faithful() {
+    is_best(whole, waters.avoided, from, to, least, result)
   }
 
   claim if succeeds { result.is_settled() == waters.sea.is_settled() }
 
+  // So a settled plan is the best for the shoals that are really there.
+  claim if succeeds and waters.sea.is_faithful() and waters.sea.is_valid() and result.is_settled() {
+    goes_by_the_shoals(whole, waters.avoided)
+  } by {
+    fairways.a_settled_chart_goes_by_the_shoals(whole, waters.avoided)
+  }
+
   waters.forget_rooms()
+
+  proof fairways.a_route_has_its_ends(waters.fairway(1), from, to)
 
   // Neither stop's tile is needed to say so.
   if waters.bars(from) or waters.bars(to) { return :no_way(waters.is_settled()) }
@@ -56,8 +86,7 @@ pub fn plan(edit waters: Waters, from: Spot, to: Spot, least: LeastClearance?) -
     return :route(found, waters.clearance(found))
   }
 
-  found = widest(edit waters, from, to) else return :no_way(waters.is_settled())
-  clearance = waters.clearance(found)
+  (found, clearance) = widest(edit waters, from, to) else return :no_way(waters.is_settled())
   if least is none { :route(found, clearance) } else { :too_tight(clearance) }
 }
 
@@ -85,24 +114,72 @@ fn shortest(edit waters: Waters, from: Spot, to: Spot, kept: Room) -> Waypoints?
   waypoints
 }
 
-fn widest(edit waters: Waters, from: Spot, to: Spot) -> Waypoints? {
+fn widest(edit waters: Waters, from: Spot, to: Spot) -> (Waypoints, Clearance)? {
+  spec way = (old waters).fairway(1)
   claim if succeeds { waters.is_same_as(old waters) }
-  claim if succeeds and waters.sea.is_faithful() and result is some(found) {
-    waters.fairway(1).has_route(from, to, found)
+  claim if succeeds and result is some((_, clearance)) {
+    clearance.is_settled == waters.sea.is_settled()
+  }
+
+  claim if succeeds and waters.sea.is_faithful() {
+    if result is some((found, clearance)) {
+      way.has_route(from, to, found)
+        and is_widest(way.whole, way.avoided, from, to, found, clearance.tightest)
+    } else {
+      way.has_no_route(from, to)
+    }
   }
 
   // No route is wider than its ends, and most are no narrower.
-  at_ends = min(waters.room_at(from), waters.room_at(to))
-  if at_ends == 0 { return none }
-  if shortest(edit waters, from, to, at_ends) is some(found) { return found }
+  var kept = min(waters.room_at(from), waters.room_at(to))
+  proof fairways.a_route_has_its_ends(Fairway { ..way, kept: kept + 1 }, from, to)
+  if kept == 0 { return none }
 
+  found = shortest(edit waters, from, to, kept) else {
+    kept = try most_room(edit waters, from, to, kept)
+    shortest(edit waters, from, to, kept) else panic("the ends are joined")
+  }
+
+  clearance = waters.clearance(found)
+  proof if waters.sea.is_faithful() {
+    fairways.a_route_keeps_just_its_clearance(
+      Fairway { ..way, kept },
+      from,
+      to,
+      found,
+      clearance.tightest,
+    )
+    prove width_of(clearance.tightest) == kept
+  }
+
+  (found, clearance)
+}
+
+// The largest clearance that any route keeps, given one that none does.
+fn most_room(edit waters: Waters, from: Spot, to: Spot, beyond: Room) -> Room? {
+  spec way = (old waters).fairway(1)
+  claim if succeeds { waters.is_same_as(old waters) and result != 0 }
+  claim if succeeds
+      and waters.sea.is_faithful()
+      and Fairway { ..way, kept: beyond }.has_no_route(from, to) {
+    Fairway { ..way, kept: (result else 0) + 1 }.has_no_route(from, to)
+  }
+
+  proof walks.routes_are_no_better(way, from, to, 0)
   if not are_joined(edit waters, from, to, 1) { return none }
 
-  var kept = 1, too_much = at_ends
+  var kept = 1, too_much = beyond
   while too_much - kept > 1 {
+    invariant waters.is_same_as(old waters) and kept >= 1
+    invariant if waters.sea.is_faithful()
+        and Fairway { ..way, kept: beyond }.has_no_route(from, to) {
+      Fairway { ..way, kept: too_much }.has_no_route(from, to)
+    }
+
     middle = (kept + too_much) / 2
+    proof walks.routes_are_no_better(Fairway { ..way, kept: middle }, from, to, 0)
     if are_joined(edit waters, from, to, middle) { kept = middle } else { too_much = middle }
   }
 
-  shortest(edit waters, from, to, kept)
+  kept
 }
