@@ -21,14 +21,8 @@ pub fn are_joined(edit waters: Waters, from: Spot, to: Spot, kept: Room) -> Bool
   proof if joins(way, from, to) { walks.joined_both_ways(way, from, to) }
   if waters.room_at(from) < kept or waters.room_at(to) < kept { return false }
 
-  proof if waters.sea.is_faithful() {
-    walks.a_spot_joins_itself(way, from)
-    walks.a_spot_joins_itself(way, to)
-  }
-
   var a = from, b = to
   while a != b {
-    invariant waters.is_same_as(old waters)
     invariant if waters.sea.is_faithful() { joins(way, from, a) and joins(way, to, b) }
 
     proof if waters.sea.is_faithful() { the_ends_stand_in(way, from, to, a, b) }
@@ -41,7 +35,6 @@ pub fn are_joined(edit waters: Waters, from: Spot, to: Spot, kept: Room) -> Bool
     }
   }
 
-  proof if waters.sea.is_faithful() { walks.joined_through(way, from, a, to) }
   true
 }
 
@@ -56,16 +49,9 @@ proof fn the_ends_stand_in(way: Fairway, from: Spot, to: Spot, a: Spot, b: Spot)
 
   claim every next: Spot {
     if joins(way, b, next) or (steps(b, next) == 1 and way.has(next)) { joins(way, to, next) }
-  } by {
-    walks.going_on(way, to, b, next)
   }
 
   walks.joined_both_ways(way, from, a)
-  walks.joined_both_ways(way, to, b)
-  if joins(way, from, to) {
-    walks.going_on(way, a, from, to)
-    walks.going_on(way, a, to, b)
-  }
 }
 
 // Returns two spots that are nearer to each other, each joined to one of these, or none if these
@@ -85,14 +71,10 @@ fn go_around(edit waters: Waters, a: Spot, b: Spot, kept: Room) -> (Spot, Spot)?
     }
   }
 
-  proof if are_blocked {
-    walks.a_spot_joins_itself(way, a)
-    walks.a_spot_joins_itself(way, b)
-  }
+  proof if are_blocked { walks.a_spot_joins_itself(way, a) }
 
   var from_a = Lookout.new(a, b), from_b = Lookout.new(b, a)
   loop {
-    invariant waters.is_same_as(old waters)
     invariant from_a.start.spot == a
       and from_a.target == b
       and from_b.start.spot == b
@@ -172,7 +154,6 @@ fn Lookout.go_on(edit self, edit waters: Waters, kept: Room) -> Finding {
   }
 
   @passed = proof_only(@passed + [@clockwise])
-  prove @passed[..@passed.size - 1] == old @passed
   :unknown
 }
 
@@ -183,8 +164,6 @@ fn follow(edit waters: Waters, shore: Shore, is_clockwise: Bool, kept: Room) -> 
   claim if succeeds { waters.is_same_as(old waters) }
   claim if succeeds and waters.sea.is_faithful() and is_clockwise and is_shore(way, shore) {
     is_shore(way, result) and first_corner(result) == last_corner(shore)
-  } by {
-    cases shore.side
   }
 
   claim every from: Spot {
@@ -193,7 +172,6 @@ fn follow(edit waters: Waters, shore: Shore, is_clockwise: Bool, kept: Room) -> 
     }
   } by {
     if way.step(shore.spot, shore.side.turned(is_clockwise)) is some(ahead) {
-      walks.going_on(way, from, shore.spot, ahead)
       walks.going_on(way, from, ahead, result.spot)
     }
   }

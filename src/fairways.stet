@@ -59,8 +59,6 @@ pub spec fn Fairway.has_no_route(self, from: Spot, to: Spot) -> Bool {
 
 pub proof fn a_route_has_its_ends(way: Fairway, from: Spot, to: Spot) {
   claim if not (way.has(from) and way.has(to)) { way.has_no_route(from, to) }
-
-  prove every before: Spot { legs.touches(before, to, to) }
 }
 
 // The route stays on the chart, and touches no shoal and no avoided cell.
@@ -119,17 +117,9 @@ pub proof fn a_route_keeps_just_its_clearance(
     Fairway { ..way, kept: way.kept + 1 }.has_route(from, to, waypoints)
   }
 
-  prove every cell: Spot {
-    if is_on_route(waypoints, cell) { way.has(cell) }
-  }
-
-  prove is_on_route(waypoints, from)
-
   if found is some(tightest) { prove route_cells(waypoints).has(tightest.spot) }
   prove every cell: Spot {
     if is_on_route(waypoints, cell) { room_of(way.whole, way.avoided, cell) >= width_of(found) }
-  } by {
-    prove route_cells(waypoints).has(cell)
   }
 }
 

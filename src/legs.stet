@@ -173,8 +173,6 @@ proof fn touching_by_steps(from: Spot, to: Spot, cell: Spot) {
   (across, steps) = (size_of(cell.x - from.x), from.steps_to(cell))
   claim touches(from, to, cell)
     == (is_between(from, to, cell) and 2 * size_of(across * length - steps * run) <= length)
-
-  cases from.x <= to.x, from.y <= to.y
 }
 
 proof fn there_are_two_roundings(rounded: Int, part: Int, whole: Int) {

@@ -96,21 +96,7 @@ proof fn only_a_shore_changes_the_count(
   }
 
   prove change(shores, a, b) - change(shores[..last], a, b)
-      == Int(lies_between(shores[last], a, b)) - Int(lies_between(shores[last], b, a)) by {
-    cases shores[last].side
-  }
-
-  a_coast_begins_at_a_shore(way, shores, target)
-}
-
-proof fn a_coast_begins_at_a_shore(way: Fairway, shores: [Shore], target: Spot) {
-  require is_coast(way, shores, target)
-  claim is_shore(way, shores[0])
-  decreases shores.size
-
-  if shores.size > 1 {
-    a_coast_begins_at_a_shore(way, shores[..shores.size - 1], target)
-  }
+    == Int(lies_between(shores[last], a, b)) - Int(lies_between(shores[last], b, a))
 }
 
 pub spec fn is_closed_coast(way: Fairway, shores: [Shore], target: Spot) -> Bool {
@@ -160,6 +146,7 @@ pub proof fn a_closed_coast_parts(way: Fairway, shores: [Shore], from: Spot, tar
     nearer_cells_have_one_count(way, shores, target, blocked)
   }
 
+  // The two spots are on different sides of the coast, and a walk stays on one.
   prove winding(shores, from) != winding(shores, target)
   prove every count: Count { not reaches(way, from, target, count.value) } by {
     if reaches(way, from, target, count.value) {

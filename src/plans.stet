@@ -108,6 +108,8 @@ fn shortest(edit waters: Waters, from: Spot, to: Spot, kept: Room) -> Waypoints?
   proof if waters.sea.is_faithful() { walks.joined_both_ways(way, from, to) }
 
   track = shortest_track(edit waters, from, to, kept)
+
+  // What no walk can beat, no route can.
   proof walks.routes_are_no_better(way, from, to, track.length)
   waypoints = straighten(edit waters, track.turns, kept)
   if routes.length(waypoints) != track.length { panic("the legs are as short as the track") }
@@ -149,7 +151,6 @@ fn widest(edit waters: Waters, from: Spot, to: Spot) -> (Waypoints, Clearance)? 
       found,
       clearance.tightest,
     )
-    prove width_of(clearance.tightest) == kept
   }
 
   (found, clearance)
@@ -170,7 +171,6 @@ fn most_room(edit waters: Waters, from: Spot, to: Spot, beyond: Room) -> Room? {
 
   var kept = 1, too_much = beyond
   while too_much - kept > 1 {
-    invariant waters.is_same_as(old waters) and kept >= 1
     invariant if waters.sea.is_faithful()
         and Fairway { ..way, kept: beyond }.has_no_route(from, to) {
       Fairway { ..way, kept: too_much }.has_no_route(from, to)

@@ -21,7 +21,6 @@ fn find_obstacle(edit waters: Waters, from: Spot, to: Spot, kept: Room, guess: S
   length = from.steps_to(to)
   middle = min(guess, length)
   for offset in 0..length + 1 {
-    invariant waters.is_same_as(old waters)
     invariant every cell: Spot {
       if waters.sea.is_faithful()
           and touches(from, to, cell)
@@ -58,7 +57,6 @@ pub fn straighten(edit waters: Waters, turns: [Spot], kept: Room) -> List<Spot> 
 
   var waypoints: List<Spot> = [turns[0]], at = 0, horizon = 0
   while at < turns.size - 1 {
-    invariant waters.is_same_as(old waters) and 0 <= at < turns.size
     invariant if waters.sea.is_faithful() and way.has(turns[0]) {
       way.has_route(turns[0], turns[at], waypoints)
     }

@@ -84,9 +84,7 @@ fn Search.go_on(edit self, edit waters: Waters, from: Spot, is_detour: Bool) {
   // The last to be entered is tried first, so in open water the search runs straight on.
   best = from.heading_to(@goal)
   headings = [best.turned(true).turned(true), best.turned(true), best.turned(false), best]
-  prove every heading: Heading { headings.has(heading) }
   for done, heading in headings {
-    invariant waters.is_same_as(old waters) and @is_later_than(old self)
     invariant every earlier in headings[..done] {
       if waters.sea.is_faithful() and way.step(from, earlier) is some(next) {
         @has_reached(next) or @is_detour(from, next) != is_detour
@@ -99,10 +97,6 @@ fn Search.go_on(edit self, edit waters: Waters, from: Spot, is_detour: Bool) {
       @entries.put(next, heading, none)
       @waiting.push(next)
     }
-  }
-
-  prove every next: Spot {
-    if steps(from, next) == 1 { from.next(from.heading_to(next)) == next }
   }
 }
 
@@ -224,16 +218,7 @@ proof fn a_walk_leaves_by_a_detour(
       count + steps(end, search.goal) >= length + 2
     }
   } by {
-    if search.has_reached(before) {
-      prove is_in(round, before) and search.is_detour(before, end)
-      walks.a_walk_counts(
-        way,
-        search.start,
-        before,
-        Count { value: count - 1 },
-        length - steps(before, search.goal),
-      )
-    } else {
+    if not search.has_reached(before) {
       a_walk_leaves_by_a_detour(search, way, length, round, before, count - 1)
     }
   }

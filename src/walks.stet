@@ -62,7 +62,6 @@ proof fn walks_meet(way: Fairway, a: Spot, b: Spot, middle: Spot, first: Int, se
       reaches(way, a, b, first + second)
     }
   } by {
-    prove reaches(way, a, before, first + 1)
     walks_meet(way, a, b, before, first + 1, second - 1)
   }
 }
@@ -77,28 +76,18 @@ pub proof fn joined_through(way: Fairway, a: Spot, middle: Spot, b: Spot) {
     }
   } by {
     walks_meet(way, a, b, middle, first.value, second.value)
-    a_walk_counts(way, a, b, Count { value: first.value + second.value }, 0)
   }
 }
 
 pub proof fn a_spot_joins_itself(way: Fairway, spot: Spot) {
   require way.has(spot)
   claim joins(way, spot, spot)
-
-  a_walk_counts(way, spot, spot, Count { value: 0 }, 0)
 }
 
 pub proof fn joined_both_ways(way: Fairway, a: Spot, b: Spot) {
   require joins(way, a, b)
   claim joins(way, b, a) and way.has(a) and way.has(b)
 
-  prove every count: Count {
-    if reaches(way, a, b, count.value) { way.has(a) and way.has(b) }
-  } by {
-    a_walk_is_no_shorter_than_a_leg(way, a, b, count.value)
-  }
-
-  a_spot_joins_itself(way, b)
   joined_through(way, b, b, a)
 }
 
@@ -134,7 +123,6 @@ proof fn a_leg_has_a_walk(way: Fairway, start: Spot, count: Int, from: Spot, to:
 
   if cell != from {
     legs.a_leg_is_a_chain(from, to, cell)
-    a_walk_is_no_shorter_than_a_leg(way, start, from, count)
     prove every before: Spot {
       if legs.follows(from, to, before, cell) {
         reaches(way, start, cell, count + steps(from, cell))
@@ -153,7 +141,6 @@ proof fn a_route_has_a_walk(way: Fairway, from: Spot, to: Spot, waypoints: [Spot
   last = waypoints.size - 1
   if last > 0 {
     a_route_has_a_walk(way, from, waypoints[last - 1], waypoints[..last])
-    prove touches(waypoints[last - 1], to, to)
     a_leg_has_a_walk(way, from, length_of(waypoints[..last]), waypoints[last - 1], to, to)
   }
 }
@@ -167,7 +154,6 @@ pub proof fn routes_are_no_better(way: Fairway, from: Spot, to: Spot, least: Int
     }
   } by {
     a_route_has_a_walk(way, from, to, other)
-    a_walk_counts(way, from, to, Count { value: length_of(other) }, least)
     a_walk_is_no_shorter_than_a_leg(way, from, to, length_of(other))
   }
 }
