@@ -1,8 +1,11 @@
 import system { FakeDisk }
+import ./chart
 import ./geometry { Area }
 import ./mazes { Maze }
 import ./model { expect_steerable, flood, is_leg_open, length_of }
+import ./tiling { Tiling }
 import ./tracks { shortest_track }
+import ./voyages { reopen }
 
 with Fs, Disk, FileInfo, FileControl = FakeDisk.new()
 
@@ -25,6 +28,20 @@ test "no clear leg is longer than the range of sight" (maze: Maze, pick: u8, cor
       expect from.steps_to(to) <= range or not is_leg_open(open, from, to)
     }
   }
+}
+
+test "in a narrow channel, the range of sight ends at the next bend" {
+  chart.create("c", Tiling { width: 40, height: 40 })
+  walls = [
+    Area { left: 0, top: 1, right: 2, bottom: 39 },
+    Area { left: 4, top: 0, right: 39, bottom: 2 },
+  ]
+  var waters = Waters.of(reopen(), walls)
+  start = Spot { x: 0, y: 0 }
+  _ = waters.room_at(start)
+
+  // A line from the start can get into 3,1, just around the bend, but no farther.
+  expect range_of_sight(waters, start, Spot { x: 39, y: 39 }, 1) == 4
 }
 
 test "a straightened track is as short, and has no waypoint to skip" (maze: Maze, pick: u8) {
