@@ -2,6 +2,8 @@
 
 Keeps a chart on disk in which every cell knows its nearest shoal, and how many grid steps (north, south, east or west) away it is. Adding or dredging a shoal starts a wave that repairs just the cells that it affects. The waves are saved as they go, so they resume after a kill, and until they finish, any answer that they could change is marked unsettled.
 
+**A clearance isn't a straight-line distance.** On a diagonal, a clearance in grid steps can be 1.4 times the straight-line distance, so a shoal that's 10 steps off may be only 7 cells away.
+
 ## Using it
 
 Build it with `stet build -o shoal`. A chart is a folder, and `0,0` is its northwest corner.
@@ -38,11 +40,42 @@ clearance 3 at 8,3, shoal 8,0, settled
 | `status` | Prints the size, the number of shoals and the pending work |
 | `at X,Y…` | Prints each cell's distance and nearest shoal |
 | `route X,Y…` | Prints the tightest clearance along straight legs through the waypoints |
+| `plan X,Y X,Y…` | Finds waypoints from each stop to the next. It takes `--clearance N`, and any number of `--avoid AREA` |
 | `show [AREA]` | Draws the distances. `#` is a shoal, `.` has no distance, and `?` follows an unsettled cell |
 
 `add`, `dredge` and `settle` take `--steps N` to stop after N cells of work, and `--save-every N` to choose how much work a kill can lose. `--cache TILES` limits the tiles in memory, which is 128 MiB of them by default. Writers take turns, and queries can run beside them.
 
-The exit code is 1 if a file can't be read or written or there's no chart, 2 for a bad argument or a spot off the chart, and 3 for a damaged chart. An unsettled answer exits with 0, so read its last word.
+The exit code is 1 if a file can't be read or written or there's no chart, 2 for a bad argument or a spot off the chart, 3 for a damaged chart, and 4 if a stage of a plan has no route. Being unsettled doesn't change the code, so read an answer's last word.
+
+### Planning
+
+```console
+$ ./shoal cove create 9 5
+$ ./shoal cove add 4,0 4,2
+added 2 shoals
+took 45 steps, settled
+$ ./shoal cove plan 0,0 0,3 5,3
+0,0 0,3: length 3, clearance 4 at 0,0, shoal 4,0, settled
+0,3 5,4 5,3: length 7, clearance 2 at 3,3, shoal 4,2, settled
+$ ./shoal cove plan 0,4 8,4 8,0 --clearance 3 --avoid 8,0
+0,4 to 8,4: no route, widest has clearance 2 at 4,4, shoal 4,2, settled
+8,4 to 8,0: no route, settled
+```
+
+Each stage is planned by itself, and gets a line. It takes the widest route, counting its ends, and the shortest of those. With `--clearance N`, it takes the shortest that keeps N, or else says how wide the widest is. Lengths are in grid steps. A route touches no shoal and no avoided cell, even at a corner, and none of its waypoints can be skipped.
+
+A plan goes by what the cells hold so far, and a cell with no distance counts as open water. While any work is pending, every line is unsettled. A search that comes to a damaged tile stops there.
+
+**Time and memory.** A long search takes 0.1 to 0.7 s and 10 to 30 MB for each million cells that it covers, and at least 16 KB for each tile that it touches, on top of the `--cache`. That memory is reused for the next stage. At worst it covers every cell that's no farther from the stops than the route is long, so a long way around on the largest charts may not fit in memory. In one run each:
+
+| Chart | Stage | Time | Memory |
+|-|-|-|-|
+| 65,536 by 65,536 | 20 steps of open water | 0.01 s | Under 15 MB |
+| 65,536 by 65,536 | Straight from corner to corner | 0.1 s | 150 MB |
+| 8,192 by 8,192 | Corner to corner, among 20,000 shoals | 1.4 s | 260 MB |
+| 4,096 by 4,096 | A channel that winds through every other row | 3 s | 230 MB |
+| 4,096 by 4,096 | A channel with 2.9 million bends | 6 s | 380 MB |
+| 65,536 by 65,536 | Around a wall, after searching 260 million cells | 25 s | 2.6 GB |
 
 ## How it works
 
@@ -50,6 +83,7 @@ The exit code is 1 if a file can't be read or written or there's no chart, 2 for
 - **Tiles** (src/chart.stet) are 64 by 64 cells, at 8 bytes a cell. The waves run a tile at a time, with all clearing before any spreading.
 - **Files** (src/pager.stet). A changed tile goes to an unused slot in `tiles`, and a save then replaces `manifest`, which has each tile's slot and checksum. A writer first cuts off any slots that were added after the last save, since a failed sync may have spoiled them.
 - **Answers** (src/soundings.stet). One is unsettled if some edge cell's distance, plus the steps from there, is small enough to change it.
+- **Plans** (src/plans.stet). Following the coasts of what's in the way shows whether a clearance can be kept (src/coasts.stet), and halving finds the widest that can. A* then finds a shortest track of cells (src/tracks.stet), which is straightened into legs (src/sights.stet).
 
 In one run on a chart of 8,192 by 8,192, loading 20,000 shoals took 9 s and 140 MB of memory. Dredging one of them then took under 10 ms.
 
@@ -63,17 +97,20 @@ These are proved of the code that runs over tiles, for any size of chart and til
 - **Running the waves a tile at a time is the same as taking those steps on the whole chart.** A step changes only a cell and its neighbors, and depends on nothing that's more than two steps away (src/stepping.stet and src/locality.stet).
 - **Adding or dredging makes or removes just the shoals that it names,** and the waves never make or remove any (src/edits.stet).
 - **A wave stops at cells that it can't improve or invalidate.** A spreading step changes a neighbor only if that had no distance, or a larger one. A clearing step marks a neighbor for clearing only if that's farther out, and has no other way to its shoal. When shoals are dredged from a settled chart, no cell whose own shoal is still there is cleared, or gets another shoal or distance, even for a while (src/sparing.stet).
+- **A plan is safe.** Its route runs from one stop to the next, and touches no shoal and no avoided cell, even while work is pending. Its clearance, spot and shoal are those that `route` finds for its waypoints (src/plans.stet and src/fairways.stet).
+- **A plan is the best by what the cells hold.** No route is wider, and none that's as wide is shorter. With `--clearance`, it keeps that, and no route that does is shorter. "No route" means that there's none, and "widest has" gives the clearance of a widest route. A plan is settled just when the chart is, and the cells then hold what a fresh calculation gives. Both of these rest on two checks that are made on every call: that each leg is clear, and that the legs add up to the least possible length.
 
 **Those proofs stop at the pages.** They suppose that a page reads back as it was last written, and that a command starts from a new chart or from one that an earlier command saved. That the cache and the files do this, even after a restart, is only tested. The proofs are about calls that return, and say nothing of one that fails or panics.
 
 Also proved:
 - A cell reads back from its 8 bytes, and the header from its encoding.
-- The line for a spot or a route ends in `settled` or `unsettled` as its answer is, and has that answer's distance and shoal. With no distance, it says `none` if it's settled and `unknown` if not.
-- An edit is saved before it's reported. The waves are saved every `--save-every` steps, and before they're reported. A query never edits a page or saves.
+- The line for a spot or a route ends in `settled` or `unsettled` as its answer is, and has that answer's distance and shoal. With no distance, it says `none` if it's settled and `unknown` if not. A plan's line ends in the right word too.
+- An edit is saved before it's reported. The waves are saved every `--save-every` steps, and before they're reported. A query, including a plan, never edits a page or saves.
 - A save writes a manifest that holds the chart's header, and syncs it. It syncs the tiles before that, and after its last write to them. Given that manifest, a command starts with that same header. Reading the manifest back, and that it names the right pages, are only tested.
 
 Only tested:
 - That the waves move on and finish, and that one shoal's wave visits no more cells than it has to. Waves that run together may step a cell more than once. Generated histories are compared with a fresh calculation, on tiles of 1 to 5 cells and across the seams of 64-cell ones.
+- That a plan's search ends and passes its checks, that none of its waypoints can be skipped, that they don't depend on a settled chart's history or the cache, and that "widest has" names the very spot that a plan without `--clearance` would. Generated plans are compared with a search of every possible leg, and test/plans.sh plans at full size. The rest of a plan's line, and its exit code, are tested by examples.
 - The order of the cells along a leg, which decides which of several equally tight ones is named.
 - Reading the command line and handing each answer to its line, the drawing that `show` makes with its `?` marks, and the counts of shoals and of pending cells.
 - Kills, power cuts, failing disks and commands that overlap, in simulation, including what later commands do with the files that a failed one left. test/kills.sh also kills the built program, and checks spots and routes after each kill.
