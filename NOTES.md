@@ -15,6 +15,8 @@ None.
 9. A settled plan is the widest route and the shortest of those, or with `--clearance` the shortest that keeps it. None of its waypoints can be skipped. A settled "no route" means that there is none.
 10. On a settled chart, the same shoals and arguments always give the same waypoints, whatever its history or `--cache`.
 11. Planning never changes the chart.
+12. After `compact`, the tiles take just the space that it printed: 32 KiB for each one that has a shoal, a distance or pending work.
+13. Every answer is the same after `compact` as before it, down to the shoal that it names and its last word. That holds for a query that's running, and if `compact` is killed or fails.
 
 ## Other rules
 - The chart's border isn't a hazard. Only shallow cells count.
@@ -26,7 +28,10 @@ None.
 - Adding a shoal that's there, or dredging deep water, isn't an error, and isn't counted.
 - One command's areas are changed together or not at all. The change is saved before `added` or `dredged` is printed, so it stands even if the waves are then killed or fail.
 - Queries never move the waves on. `add`, `dredge` and `settle` all resume whatever is pending.
-- A query answers from the last save before it began. While it runs, writers can't reuse space, so `tiles` may grow. Its space is reused, but only what a killed or failed writer added is ever given back.
+- A query answers from the last save before it began. While it runs, writers can't reuse space, so `tiles` may grow. Its space is reused, but until `compact`, only what a killed or failed writer added is given back.
+- `compact` takes its turn as a writer. If it has space to give back, it waits for a moment when no query is running, however long that takes. It never holds up a query, and after a second of waiting it lets other writers go first.
+- `compact` works in place, so the only free space that it needs is for a new `manifest`. If it's killed or fails, running it again finishes the job.
+- `compact` reads every stored tile first. If one is damaged, it exits with 3 and leaves the chart as it was.
 - A damaged chart isn't repaired. Queries that don't need the damaged tile still work. Edits outside it are still saved, but once a wave has an edge in or beside it, the chart never settles, and the waves everywhere else may wait behind that one for good. A `tiles` that has lost a tile by being cut short stops every writer.
 - A chart that has lost one of its two files gives exit code 1, and `create` refuses its folder.
 - To a plan, a cell that's being cleared has no distance, just as `at` and `route` say, so it's open water. While work is pending, a planned route with no distance on it has `clearance unknown`.
