@@ -9,7 +9,7 @@
 //
 // Writers take turns, by a lock on the folder. A reader keeps the commit that it opened, and holds
 // a shared lock on `tiles`, which only stops writers from reusing slots. Neither waits for the
-// other.
+// other, except that `compact` waits for readers, since it can't do without those slots.
 import bytes { Bytes }
 import crc
 import io
@@ -18,6 +18,9 @@ import lru
 // Slots start at multiples of this, so that a torn write can't reach the slot next to it.
 const disk_block_size = 4096
 const magic = "shoal chart\n"
+
+// How long `compact` keeps other writers waiting while it waits for readers.
+const patience = 1s
 
 pub type PageSize = Int where 1 <= it <= 1 << 24
 pub type CachePages = Int where it >= 1
@@ -46,7 +49,8 @@ data Manifest {
   page_size: PageSize,
   pages: Map<Int, Stored>,
   root: List<u8>,
-  // How many slots `tiles` had when it was last synced. Older charts don't say.
+  // How many slots `tiles` had when it was last synced, less any that `compact` has given up. Older
+  // charts don't say.
   synced_slots: Size? = none,
 }
 
@@ -231,10 +235,74 @@ pub fn Pager.commit(edit self, take root: List<u8>) {
   @free_retired_slots()
 }
 
+// How many pages are stored, and the space that they take.
+pub data Usage { pages: Size, bytes: Size }
+
+// Shrinks `tiles` to a slot for each page that isn't all zeros. Holds one page in memory at a time.
+pub fn compact(folder: Path) -> Usage {
+  loop {
+    var pager = Pager.open_to_write(folder, 1)
+    if pager.try_compact() {
+      return Usage { pages: pager.manifest.pages.size, bytes: pager.file.size() }
+    }
+
+    // A reader may stay for good, so wait for it without keeping other writers out.
+    _ = take pager
+    io.open_to_write("{folder}/tiles", create: false).lock()
+  }
+}
+
+// Returns false if a reader was in the way. Each stage ends in a commit, and only the next one uses
+// the slots that it left.
+fn Pager.try_compact(edit self) -> Bool {
+  @drop_blank_pages()
+  @commit(@root())
+  needed = @manifest.pages.size
+  if @slot_count == needed { return true }
+
+  if not @outwait_readers() { return false }
+  @move_pages_below(needed)
+  @commit(@root())
+
+  // The manifest gives up the slots before the file does. If it counted more than the file has, a
+  // later writer wouldn't cut off those that a failed sync had spoiled.
+  if not @outwait_readers() { return false }
+  @free.clear()
+  @slot_count = needed
+  @commit(@root())
+  @cut_off_unsynced_slots()
+  @file.sync()
+  true
+}
+
+// A page that isn't stored reads as zeros, so one that's all zeros needs no slot.
+fn Pager.drop_blank_pages(edit self) {
+  for number, stored in copy @manifest.pages {
+    if @read(number).all(byte => byte == 0) {
+      _ = @manifest.pages.swap_remove(number)
+      @left_behind.push(stored.slot)
+    }
+  }
+}
+
+fn Pager.move_pages_below(edit self, end: Size) {
+  @free.retain(slot => slot < end)
+  for number, stored in copy @manifest.pages {
+    if stored.slot >= end { @write(number, @read(number)) }
+  }
+}
+
+// Returns whether every slot that the last commit doesn't need is now free.
+fn Pager.outwait_readers(edit self) -> Bool {
+  if not @retired.is_empty() { @free_retired_slots(wait: patience) }
+  @retired.is_empty()
+}
+
 fn Pager.slot_size(self) -> Int { @page_size().round_up(disk_block_size) }
 
 // Space that a file gained in a sync that failed stays lost, even if it's written and synced again,
-// until it's cut off. No commit has ever named these slots, so no reader needs them.
+// until it's cut off. No reader needs these slots: either no commit has named them, or `compact`
+// outwaited the readers of those that did.
 fn Pager.cut_off_unsynced_slots(self) {
   synced_slots = @manifest.synced_slots else return
   synced_size = synced_slots * @slot_size()
@@ -256,8 +324,8 @@ fn Pager.retire_unused_slots(edit self) {
 }
 
 // If there's no reader now, then every later one will see the last commit or a newer one.
-fn Pager.free_retired_slots(edit self) {
-  @file.lock(wait: 0s) catch io.Error { reason: :busy, .. } { return }
+fn Pager.free_retired_slots(edit self, wait: Duration = 0s) {
+  @file.lock(wait: wait) catch io.Error { reason: :busy, .. } { return }
   @file.unlock()
   @free.append(replace(edit @retired, []))
 }

@@ -193,37 +193,167 @@ test "no two pages share a disk block, so a torn write can't reach a saved one" 
     == [8, 8, 8, 8]
 }
 
+// Commits these bytes to the four pages.
+fn write_each(fillings: [u8]) {
+  var pager = Pager.open_to_write("c", 2)
+  for number, byte in fillings { pager.fill(number, byte) }
+  pager.commit([7])
+}
+
+// Pages 1 and 3 are in use, in the last four of eight slots.
+fn create_sparse() {
+  create_ones()
+  write_each([0, 2, 0, 3])
+}
+
+// The file has to end in the last slot that's needed, and the pages have to be as they were.
+fn expect_compact(usage: Usage, fillings: [u8]) {
+  expect usage == Usage { pages: fillings.count(byte => byte != 0), bytes: io.read("c/tiles").size }
+  expect usage.bytes.ceil_div(disk_block_size) == usage.pages
+  expect saved_fillings() == fillings
+}
+
+test "compacting keeps just the pages that aren't all zeros, wherever they are" {
+  create("c", 8, [0])
+  fillings = List.filled_by(4, number => each(0, u8(number + 1)))
+  for _ in 0..each(0..3) { write_all(9) }
+  write_each(fillings)
+  for _ in 0..2 { expect_compact(compact("c"), fillings) }
+
+  Disk.restart(0)
+  expect_compact(compact("c"), fillings)
+  expect Pager.open_to_read("c", 1).root() == [7]
+  write_all(8)
+  expect saved_fillings() == [8, 8, 8, 8]
+}
+
+test "one byte anywhere keeps a page" {
+  create("c", 8, [0])
+  at = each(0..8)
+  var pager = Pager.open_to_write("c", 1)
+  pager.edit_page(0, (edit contents) => contents[at] = 1)
+  pager.commit([0])
+  _ = take pager
+  expect compact("c").pages == 1
+}
+
+test "a power cut while compacting loses nothing, and compacting again finishes" {
+  create_sparse()
+  Disk.power_loss_after = each(0..40)
+  usage: Usage? = compact("c") catch io.Error(_) { none }
+  Disk.restart(each(0..10))
+  expect saved_fillings() == [0, 2, 0, 3]
+  expect_compact(usage else compact("c"), [0, 2, 0, 3])
+}
+
+test "compacting reports a damaged page, even a blank one, and changes nothing" {
+  create_sparse()
+  number = each(0..4)
+  slot = Manifest.load("c").pages[number].slot
+  Fs.files["c/tiles"][slot * disk_block_size] ^= 2
+  before = copy Fs.files
+  expect compact("c") fails Damaged.page(number)
+  expect Fs.files == before
+}
+
+test "compacting waits for a reader, and meanwhile holds up no other reader or writer" {
+  create_ones()
+  var reader = Pager.open_to_read("c", 1)
+  write_each([0, 2, 0, 3])
+  (_, usage) = simulate(
+    only: [],
+    () => tasks.all(
+      () => {
+        _ = tasks.sleep(each(1ms, 5s))
+        expect saved_fillings() == [0, 2, 0, 3]
+        write_each([4, 0, 0, 5])
+        expect reader.fillings() == [1, 1, 1, 1]
+        reader.file.unlock()
+      },
+      () => compact("c"),
+    ),
+  )
+
+  expect_compact(usage, [4, 0, 0, 5])
+}
+
+test "a reader that comes at any point of compacting keeps its pages" {
+  create_sparse()
+  (usage, _) = simulate(
+    only: [],
+    () => tasks.all(
+      () => compact("c"),
+      () => {
+        for _ in 0..each(0..12) { _ = tasks.yield_now() }
+        var reader = Pager.open_to_read("c", 1)
+        _ = tasks.sleep(each(100ms, 5s))
+        expect reader.fillings() == [0, 2, 0, 3]
+      },
+    ),
+  )
+
+  expect_compact(usage, [0, 2, 0, 3])
+}
+
+test "compacting doesn't wait for a reader if there's nothing to give back" {
+  create_ones()
+  var reader = Pager.open_to_read("c", 1)
+  expect_compact(compact("c"), [1, 1, 1, 1])
+  expect reader.fillings() == [1, 1, 1, 1]
+}
+
 // What goes wrong for one writer. The numbers count the syncs or changes that work first.
 type Mishap = nothing | failed_sync(Syncs) | failed_change(Changes) | full_disk | no_commit
 type Syncs = Int where 0 <= it < 4
 type Changes = Int where 0 <= it < 10
 
-type Event = write(List<PageNumber>, Mishap) | open_reader | close_reader | drop_cache | power_cut
+// Compacting takes three commits, so its mishap may be put off by whole ranges of those numbers.
+type Delay = Int where 0 <= it < 3
+
+type Event =
+  | write(List<PageNumber>, Mishap)
+  | blank(PageNumber)
+  | compact(Mishap, Delay)
+  | open_reader
+  | close_reader
+  | drop_cache
+  | power_cut
+
 type Events = List<Event> where it.size <= 12
 
-// Returns whether the commit was reported.
-fn write_despite(mishap: Mishap, numbers: [PageNumber], byte: u8) -> Bool {
+// Returns what `work` did, or false if it failed.
+fn despite<E>(mishap: Mishap, delay: Delay, work: fn() -> Bool fails E | io.Error) -> Bool {
   free_bytes = Fs.free_bytes
   match mishap {
-    :failed_sync(good) => Fs.syncs_before_failure = good
-    :failed_change(good) => Fs.failing_changes = [good]
+    :failed_sync(good) => Fs.syncs_before_failure = good + 4 * delay
+    :failed_change(good) => Fs.failing_changes = [good + 10 * delay]
     :full_disk => Fs.free_bytes = 4
     :nothing | :no_commit => {}
   }
 
-  is_reported = {
-    var pager = Pager.open_to_write("c", 1)
-    for number in numbers { pager.fill(number, byte) }
-    if mishap is not :no_commit { pager.commit([byte]) }
-    mishap is not :no_commit
-  } catch io.Error(_) {
-    false
-  }
-
+  is_reported = work() catch io.Error(_) { false }
   Fs.syncs_before_failure = none
   Fs.failing_changes = []
   Fs.free_bytes = free_bytes
   is_reported
+}
+
+// Returns whether the commit was reported.
+fn write_despite(mishap: Mishap, numbers: [PageNumber], byte: u8) -> Bool {
+  despite(mishap, 0, () => {
+    var pager = Pager.open_to_write("c", 1)
+    for number in numbers { pager.fill(number, byte) }
+    if mishap is not :no_commit { pager.commit([byte]) }
+    mishap is not :no_commit
+  })
+}
+
+// Returns whether it finished.
+fn compact_despite(mishap: Mishap, delay: Delay) -> Bool {
+  despite(mishap, delay, () => {
+    var pager = Pager.open_to_write("c", 1)
+    pager.try_compact()
+  })
 }
 
 // A commit that was reported has to last, and each reader has to keep the one that it opened.
@@ -240,6 +370,15 @@ fn check_history(events: [Event]) {
 
         // A commit that failed may still have been made.
         if is_reported or saved_fillings() == wanted { saved = wanted }
+      }
+      :blank(number) => {
+        expect write_despite(:nothing, [number], 0)
+        saved[number] = 0
+      }
+      :compact(mishap, delay) => if compact_despite(mishap, delay) {
+        expect io.read("c/tiles").size.ceil_div(disk_block_size) == saved.count(byte => byte != 0)
+      } else {
+        expect mishap is not :nothing or not readers.is_empty()
       }
       :open_reader => readers.push((Pager.open_to_read("c", 1), saved))
       :close_reader => _ = readers.pop()
@@ -271,6 +410,21 @@ test "space that a failed writer took is safe to reuse, even if a reader was the
     :write(all, mishap),
     :write([2], :nothing),
     :close_reader,
+    :write(all, :nothing),
+  ])
+}
+
+test "after compacting has failed anywhere, a writer that fails too still spoils nothing" {
+  mishap: Mishap = each(:failed_sync(each(0..4)), :failed_change(each(0..10)), :full_disk)
+  all: List<PageNumber> = [0, 1, 2, 3]
+
+  check_history([
+    :write(all, :nothing),
+    :write(all, :nothing),
+    :blank(1),
+    :compact(mishap, each(0..3)),
+    each(:open_reader, :drop_cache),
+    :write(all, :failed_sync(1)),
     :write(all, :nothing),
   ])
 }
