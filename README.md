@@ -37,6 +37,7 @@ clearance 3 at 8,3, shoal 8,0, settled
 | `create WIDTH HEIGHT` | Makes a chart of open water, up to 65,536 cells on a side |
 | `add AREA…`, `dredge AREA…` | Makes cells shallow or deep, saves that, and then settles. An area is `X,Y` or two corners, `X,Y:X,Y`. `--from FILE` reads one from each line, and can be repeated. `-` is standard input |
 | `settle` | Finishes the waves that are under way, as after a kill |
+| `compact` | Gives back the space that the chart doesn't use |
 | `status` | Prints the size, the number of shoals and the pending work |
 | `at X,Y…` | Prints each cell's distance and nearest shoal |
 | `route X,Y…` | Prints the tightest clearance along straight legs through the waypoints |
@@ -46,6 +47,15 @@ clearance 3 at 8,3, shoal 8,0, settled
 `add`, `dredge` and `settle` take `--steps N` to stop after N cells of work, and `--save-every N` to choose how much work a kill can lose. `--cache TILES` limits the tiles in memory, which is 128 MiB of them by default. Writers take turns, and queries can run beside them.
 
 The exit code is 1 if a file can't be read or written or there's no chart, 2 for a bad argument or a spot off the chart, 3 for a damaged chart, and 4 if a stage of a plan has no route. Being unsettled doesn't change the code, so read an answer's last word.
+
+### Compacting
+
+```console
+$ ./shoal bay compact
+compacted to 1 tile, 32 KiB
+```
+
+A chart's folder grows as it's edited. `compact` shrinks it to 32 KiB for each tile that has a shoal, a distance or pending work, plus the small `manifest`. It changes no answer, and pending work stays pending. It works in place, and is safe to kill. Before it can give space back, it waits for any queries that are running.
 
 ### Planning
 

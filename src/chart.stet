@@ -9,7 +9,7 @@ import ./exactness
 import ./geometry { Area, Spot }
 import ./locality { has_margin, is_piece_of, with_piece }
 import ./pages { Edge, edges_among, has_other_cells, read_cells, write_cells }
-import ./pager { Contents, Damaged, Pager }
+import ./pager { Contents, Damaged, Pager, Usage }
 import ./soundness { is_sound, steps }
 import ./stepping { leads_to }
 import ./tiling { Piece, Tiling, cell_in, stored_cell }
@@ -102,6 +102,14 @@ pub OffChart is Shown {
 
 pub fn create(folder: Path, tiling: Tiling) {
   pager.create(folder, tiling.page_size(), bytes.encode(Header { tiling }))
+}
+
+// Leaves only the tiles that are in use. One whose spots have no cells is a page of zeros.
+pub fn compact(folder: Path) -> Usage {
+  // The pager can't tell if the header is damaged. It would wait for this reader, so close it.
+  checked = Chart.of(Pager.open_to_read(folder, 1))
+  _ = take checked
+  pager.compact(folder)
 }
 
 pub proof fn a_new_chart_is_valid(sea: Chart, layout: Tiling) {

@@ -2,7 +2,7 @@ import sim
 import system { FakeDisk }
 import tasks
 import ./model { expect_exact, steps_between }
-import ./voyages { Actions, HarborSpot, SmallTile, harbor, play, settle }
+import ./voyages { Actions, HarborSpot, SmallTile, harbor, play, reopen, settle }
 
 with Fs, Disk, FileInfo, FileControl = FakeDisk.new()
 
@@ -55,6 +55,29 @@ test "a small wave writes only its own tile" {
   expect Set.of(page_writes.map(call => call.args.at)).size == 1
 }
 
+test "after any history, compacting keeps every cell, and just the tiles that have one" (
+  tile_side: SmallTile,
+  actions: Actions,
+) {
+  var (sea, shoals) = play(tile_side, actions)
+  sea.save()
+  (header, before) = (copy sea.header, sea.load(harbor))
+  in_use = Set.of(harbor.spots().filter_map(spot => {
+    _ = try before.at(spot)
+    (spot.x / tile_side, spot.y / tile_side)
+  }))
+
+  _ = take sea
+  usage = compact("c")
+  expect usage == Usage { pages: in_use.size, bytes: Fs.files["c/tiles"].size }
+  expect usage.bytes.ceil_div(4096) == in_use.size
+
+  sea = reopen()
+  expect sea.header == header and sea.load(harbor) == before
+  _ = settle(edit sea)
+  expect_exact(sea.load(harbor), shoals)
+}
+
 test "an area that leaves the chart is refused before anything changes" {
   var (sea, _) = play(4, [])
   outside = Area { ..harbor, right: 11 }
@@ -66,6 +89,7 @@ test "a manifest that isn't a chart's is reported" {
   header = bytes.encode(Header { tiling: Tiling { width: 5, height: 5, tile_side: 2 } })
   if each(true, false) { pager.create("c", 8, header) } else { pager.create("c", 32, [0xff]) }
   expect Chart.of(Pager.open_to_read("c", 1)) fails Damaged.manifest
+  expect compact("c") fails Damaged.manifest
 }
 
 test "a header that lists work which isn't there stops the waves, so they can't spin forever" {

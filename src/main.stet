@@ -28,6 +28,7 @@ type Command =
   | add(areas: List<Area>, EditOptions)  // make each X,Y or X,Y:X,Y shallow, and settle
   | dredge(areas: List<Area>, EditOptions)  // make each X,Y or X,Y:X,Y deep, and settle
   | settle(WorkOptions)  // finish the waves that are under way
+  | compact  // give back the space that the chart doesn't use
   | status  // print the chart's size, and any work that's pending
   | at(spots: Spots)  // print the distance and the nearest shoal of each X,Y
   | route(waypoints: Spots)  // print the tightest clearance on straight legs through each X,Y
@@ -165,6 +166,7 @@ fn run(folder: Path, cache: CachePages, command: Command) {
       var sea = Chart.of(Pager.open_to_write(folder, cache))
       run_waves(edit sea, options.steps, options.save_every)
     }
+    :compact => say(reports.compacted(chart.compact(folder)))
     :status => say(reports.status(Chart.of(Pager.open_to_read(folder, cache)).header))
     :route(waypoints) => {
       var sea = Chart.of(Pager.open_to_read(folder, cache))

@@ -80,6 +80,7 @@ test "a command that's refused changes nothing" with scenarios {
     expect run_command("c create 5 5") == failure(1, `"c/manifest": it already exists`)
     expect run_command("d status") == failure(1, "there's no chart there (make one with create)")
     expect run_command("d add 1,1") == failure(1, "there's no chart there (make one with create)")
+    expect run_command("d compact") == failure(1, "there's no chart there (make one with create)")
     for arguments in [
       "c add",
       "c add 1",
@@ -91,6 +92,8 @@ test "a command that's refused changes nothing" with scenarios {
       "c settle --steps -1",
       "c settle --save-every 0",
       "c status --cache 0",
+      "c compact 1,1",
+      "c compact --steps 1",
     ] {
       expect run_command(arguments).exit_code == 2
     }
@@ -119,6 +122,7 @@ test "damage is reported" with scenarios {
     contents[20] ^= 1
     write_file(name, contents)
     expect run_command("c settle") == failure(3, message)
+    expect run_command("c compact") == failure(3, message)
   })
 }
 
@@ -140,6 +144,7 @@ test "a chart that an earlier build saved still answers, and resumes its waves" 
   scenarios.run(main, autostart: false, () => {
     write_file("c/manifest", each(first_manifest, second_manifest))
     write_file("c/tiles", sample_tiles())
+    if each(false, true) { expect_compacted("c", "2 tiles", 64) }
     expect output("c status")
       == "65 by 2, 1 shoal, unsettled: 1 clearing and 1 spreading, in 2 tiles\n"
     expect output("c at 0,0 64,1")
@@ -414,6 +419,55 @@ test "show draws the distances, and marks the unsettled ones" with scenarios {
   })
 }
 
+fn file_size(name: Str) -> Int {
+  read_file_bytes(name)?.size else panic("the chart has this file")
+}
+
+// Compacts a chart, which then has to take just the space that was printed.
+fn expect_compacted(folder: Str, tiles: Str, kibibytes: Int) {
+  expect output("{folder} compact") == "compacted to {tiles}, {kibibytes} KiB\n"
+  expect file_size("{folder}/tiles") == kibibytes * 1024
+}
+
+test "compact leaves the tiles that are in use, and a dredged chart as small as a new one"
+    with scenarios {
+  scenarios.run(main, autostart: false, () => {
+    expect output("sound create 200 70") == ""
+    new_manifest = read_file_bytes("sound/manifest")
+    expect output("sound add 5,5 --steps 0")
+      == "added 1 shoal\ntook 0 steps, unsettled: 0 clearing and 1 spreading, in 1 tile\n"
+    expect_compacted("sound", "1 tile", 32)
+    expect output("sound settle") == "took 14,000 steps, settled\n"
+    for _ in 0..2 { expect_compacted("sound", "8 tiles", 256) }
+    expect output("sound at 199,69 5,5")
+      == "199,69: distance 258, shoal 5,5, settled\n5,5: distance 0, shoal 5,5, settled\n"
+    expect output("sound dredge 5,5") == "dredged 1 shoal\ntook 14,000 steps, settled\n"
+    expect_compacted("sound", "0 tiles", 0)
+    expect read_file_bytes("sound/manifest") == new_manifest
+  })
+}
+
+test "compact changes no answer, and keeps a tile that has only pending work" with scenarios {
+  with_chart(() => {
+    _ = output("c add 0,0")
+    (work, tiles, kibibytes) = each(
+      ("add 68,0", "2 tiles", 64),
+      ("add 68,0 --steps 9", "2 tiles", 64),
+      ("dredge 0,0 --steps 100", "2 tiles", 64),
+      ("dredge 0,0 --steps 209", "1 tile", 32),
+    )
+    _ = output("c {work}")
+    queries = ["status", "show", "at 0,0 34,1 69,2", "route 0,2 69,2", "plan 1,2 69,2"]
+    before = queries.map(query => output("c {query}"))
+    expect_compacted("c", tiles, kibibytes)
+    expect queries.map(query => output("c {query}")) == before
+  })
+}
+
+test "the help lists compact" with scenarios {
+  with_chart(() => expect output("--help").contains("give back the space"))
+}
+
 const cove = Area { left: 0, top: 0, right: 6, bottom: 2 }
 const west = Spot { x: 0, y: 0 }
 const east = Spot { x: 6, y: 2 }
@@ -529,17 +583,40 @@ test "whatever fails, each save is made whole or not at all" with scenarios {
   })
 }
 
+test "whatever fails, compact changes no answer, and running it again finishes" with scenarios {
+  set_time_limit(120s)
+  with_chart(() => {
+    // This leaves one tile blank, and the other in a slot that has to be given back.
+    _ = output("c add 0,0")
+    _ = output("c dredge 0,0 --steps 209")
+    before = output("c show")
+    outcome = simulate(() => run_command("c compact --cache 1"))
+    expect output("c show") == before
+    if outcome.exit_code == 0 {
+      expect outcome.stdout == "compacted to 1 tile, 32 KiB\n"
+    } else {
+      expect_compacted("c", "1 tile", 32)
+    }
+
+    power_loss()
+    expect output("c show") == before and file_size("c/tiles") == 32 * 1024
+    expect output("c settle") == "took 1 step, settled\n"
+  })
+}
+
 test "whatever fails, a chart is created whole or not at all" with scenarios {
   scenarios.run(main, autostart: false, () => check_all_or_nothing("c create 3 2", reads: [
     "c status",
   ]))
 }
 
-// Each of these saves once. One that saves more often lets a reader see its work in progress.
+// Each of these saves one change at most. One that saves more often lets a reader see its work in
+// progress.
 table Concurrent | arguments: Str {
   add            | "c add 2,0:3,1 --steps 0 --cache 1"
   dredge         | "c dredge 0,0:3,0 --steps 0"
   settle         | "c settle --cache 2"
+  compact        | "c compact"
   show           | "c show --cache 1"
   plan           | "c plan 0,2 6,1 1,0 --cache 1"
 }

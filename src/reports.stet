@@ -1,6 +1,7 @@
 // What the commands print.
 import ./chart { Header }
 import ./geometry { Spot }
+import ./pager { Usage }
 import ./plans { Plan }
 import ./routes { Clearance }
 import ./soundings { Nearest, Sounding }
@@ -22,6 +23,13 @@ pub fn status(header: Header) -> Text {
   shoals = header.shoals.with_noun("shoal", "shoals")
   "{header.tiling.width} by {header.tiling.height}, {shoals}, {pending_work(header)}"
 }
+
+pub fn compacted(usage: Usage) -> Text {
+  kibibytes = usage.bytes.ceil_div(1024)
+  "compacted to {usage.pages.with_noun("tile", "tiles")}, {kibibytes.with_commas()} KiB"
+}
+
+expect compacted(Usage { pages: 4096, bytes: 128 << 20 }) == "compacted to 4,096 tiles, 131,072 KiB"
 
 fn mark(is_settled: Bool) -> Str {
   if is_settled { "settled" } else { "unsettled" }
