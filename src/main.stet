@@ -158,6 +158,9 @@ fn run(folder: Path, cache: CachePages, command: Command) {
     Pager.edit_page never called and Pager.commit never called
   }
 
+  // Compacting changes no cell, and doesn't move the waves on.
+  claim if command is :compact { Pager.edit_page never called and Chart.advance never called }
+
   match command {
     :create(width, height) => chart.create(folder, Tiling { width, height })
     :add(areas, options) => edit_chart(folder, cache, :add, areas, options)

@@ -255,6 +255,14 @@ pub fn compact(folder: Path) -> Usage {
 // Returns false if a reader was in the way. Each stage ends in a commit, and only the next one uses
 // the slots that it left.
 fn Pager.try_compact(edit self) -> Bool {
+  claim before Pager.commit(_, root) { root == old @manifest.root }
+
+  // The file is only cut once the pages that were moved have been saved.
+  claim before io.File.resize(_, _) {
+    Pager.move_pages_below returned _
+      and after Pager.move_pages_below returned _ { Pager.commit returned _ }
+  }
+
   @drop_blank_pages()
   @commit(@root())
   needed = @manifest.pages.size
@@ -277,6 +285,13 @@ fn Pager.try_compact(edit self) -> Bool {
 
 // A page that isn't stored reads as zeros, so one that's all zeros needs no slot.
 fn Pager.drop_blank_pages(edit self) {
+  claim every number, stored in old @manifest.pages {
+    @manifest.pages.get(number) == stored
+      or any Pager.read(_, page) returned contents {
+        page == number and every byte in contents { byte == 0 }
+      }
+  }
+
   for number, stored in copy @manifest.pages {
     if @read(number).all(byte => byte == 0) {
       _ = @manifest.pages.swap_remove(number)
@@ -286,6 +301,8 @@ fn Pager.drop_blank_pages(edit self) {
 }
 
 fn Pager.move_pages_below(edit self, end: Size) {
+  claim before Pager.write(_, number, contents) { Pager.read(_, number) returned contents }
+
   @free.retain(slot => slot < end)
   for number, stored in copy @manifest.pages {
     if stored.slot >= end { @write(number, @read(number)) }
