@@ -55,7 +55,9 @@ $ ./shoal bay compact
 compacted to 1 tile, 32 KiB
 ```
 
-A chart's folder grows as it's edited. `compact` shrinks it to 32 KiB for each tile that has a shoal, a distance or pending work, plus the small `manifest`. It changes no answer, and pending work stays pending. It works in place, and is safe to kill. Before it can give space back, it waits for any queries that are running.
+A chart's folder grows as it's edited. `compact` shrinks it to 32 KiB for each tile that has a shoal, a distance or pending work, plus the small `manifest`. It changes no answer, and pending work stays pending. It works in place, and is safe to kill. Before it can give space back, it waits until no query is running.
+
+It holds one tile in memory at a time. In one run each, a chart of 4,096 by 4,096 went from 195 to 128 MiB in 0.05 s, and one of 16,384 by 16,384 from 3 to 2 GiB in 4 s.
 
 ### Planning
 
@@ -91,7 +93,7 @@ A plan goes by what the cells hold so far, and a cell with no distance counts as
 
 - **Waves** (src/waves.stet). A cell on a wave's edge is either *spreading* its shoal to its neighbors, or *clearing* the ones that depended on it. That state is in the cell, so it's saved with the tile.
 - **Tiles** (src/chart.stet) are 64 by 64 cells, at 8 bytes a cell. The waves run a tile at a time, with all clearing before any spreading.
-- **Files** (src/pager.stet). A changed tile goes to an unused slot in `tiles`, and a save then replaces `manifest`, which has each tile's slot and checksum. A writer first cuts off any slots that were added after the last save, since a failed sync may have spoiled them.
+- **Files** (src/pager.stet). A changed tile goes to an unused slot in `tiles`, and a save then replaces `manifest`, which has each tile's slot and checksum. A writer first cuts off any slots that were added after the last save, since a failed sync may have spoiled them. `compact` drops the empty tiles, moves the last ones into the gaps and shortens the file, with a save before each next stage.
 - **Answers** (src/soundings.stet). One is unsettled if some edge cell's distance, plus the steps from there, is small enough to change it.
 - **Plans** (src/plans.stet). Following the coasts of what's in the way shows whether a clearance can be kept (src/coasts.stet), and halving finds the widest that can. A* then finds a shortest track of cells (src/tracks.stet), which is straightened into legs (src/sights.stet).
 
@@ -116,6 +118,7 @@ Also proved:
 - A cell reads back from its 8 bytes, and the header from its encoding.
 - The line for a spot or a route ends in `settled` or `unsettled` as its answer is, and has that answer's distance and shoal. With no distance, it says `none` if it's settled and `unknown` if not. A plan's line ends in the right word too.
 - An edit is saved before it's reported. The waves are saved every `--save-every` steps, and before they're reported. A query, including a plan, never edits a page or saves.
+- `compact` never edits a cell or moves the waves on, and saves the header that it found. It drops a tile only after reading it as all zeros, moves one by writing what it read, and saves the moves before it cuts off the slots that they left.
 - A save writes a manifest that holds the chart's header, and syncs it. It syncs the tiles before that, and after its last write to them. Given that manifest, a command starts with that same header. Reading the manifest back, and that it names the right pages, are only tested.
 
 Only tested:
@@ -123,6 +126,7 @@ Only tested:
 - That a plan's search ends and passes its checks, that none of its waypoints can be skipped, that they don't depend on a settled chart's history or the cache, and that "widest has" names the very spot that a plan without `--clearance` would. Generated plans are compared with a search of every possible leg, and test/plans.sh plans at full size. The rest of a plan's line, and its exit code, are tested by examples.
 - The order of the cells along a leg, which decides which of several equally tight ones is named.
 - Reading the command line and handing each answer to its line, the drawing that `show` makes with its `?` marks, and the counts of shoals and of pending cells.
+- That `compact` leaves just the tiles that are in use, in the space that it printed, and that every answer is the same afterward, even for a query that was running. test/compacts.sh also tries that at full size, with kills.
 - Kills, power cuts, failing disks and commands that overlap, in simulation, including what later commands do with the files that a failed one left. test/kills.sh also kills the built program, and checks spots and routes after each kill.
 - That damage is reported, for changed bytes, a short file and pages from an older save.
 - That charts which earlier builds saved can still be read.
