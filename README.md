@@ -93,7 +93,7 @@ A plan goes by what the cells hold so far, and a cell with no distance counts as
 
 - **Waves** (src/waves.stet). A cell on a wave's edge is either *spreading* its shoal to its neighbors, or *clearing* the ones that depended on it. That state is in the cell, so it's saved with the tile.
 - **Tiles** (src/chart.stet) are 64 by 64 cells, at 8 bytes a cell. The waves run a tile at a time, with all clearing before any spreading.
-- **Files** (src/pager.stet). A changed tile goes to an unused slot in `tiles`, and a save then replaces `manifest`, which has each tile's slot and checksum. A writer first cuts off any slots that were added after the last save, since a failed sync may have spoiled them. `compact` drops the empty tiles, moves the last ones into the gaps and shortens the file, with a save before each next stage.
+- **Files** (src/pager.stet). A changed tile goes to an unused slot in `tiles`, and a save then replaces `manifest`, which has each tile's slot and checksum. A writer first cuts off any slots that were added after the last save, since a failed sync may have spoiled them. `compact` drops the empty tiles, moves the last ones into the gaps and shortens the file. Each stage is saved before the next begins.
 - **Answers** (src/soundings.stet). One is unsettled if some edge cell's distance, plus the steps from there, is small enough to change it.
 - **Plans** (src/plans.stet). Following the coasts of what's in the way shows whether a clearance can be kept (src/coasts.stet), and halving finds the widest that can. A* then finds a shortest track of cells (src/tracks.stet), which is straightened into legs (src/sights.stet).
 
