@@ -101,34 +101,38 @@ In one run on a chart of 8,192 by 8,192, loading 20,000 shoals took 9 s and 140 
 
 ## What's proved, and what's tested
 
-These are proved of the code that runs over tiles, for any size of chart and tile, and any order of additions, dredgings and wave steps:
+**The proofs stop short of the files.** They suppose that a tile reads back as it was last written, and that each command starts from a new chart or from what the last one saved. That the cache, a save and `compact` really keep every tile is only tested. The proofs also say nothing about speed, or about a command that fails or panics.
+
+They suppose, too, that a chart's folder stays where it is. **Don't move or replace it while a command is changing it,** since that can destroy both charts (REVIEWS.md).
+
+These are proved for any size of chart and tile, and any order of additions, dredgings and wave steps:
 - **A spot's settled answer is right.** It has the distance that a fresh calculation gives, and names a shoal that's really at that distance. A settled `none` means that the chart has no shoals (src/soundings.stet).
 - **A route's settled clearance is right.** No shoal is nearer than that to any cell that the route touches, and the spot that's named is on the route, at that distance from its shoal (src/routes.stet and src/clearances.stet). A leg has every cell that its line touches, even at a corner, and no others (src/legs.stet).
 - **Pending work never changes a settled answer,** nor the spot or shoal that it names, and never makes it unsettled again. A later `add` or `dredge` may.
-- **An answer is unsettled only if a wave's edge threatens it,** or it has no distance and some wave is left. So once none is left, every answer is settled. Skipping far tiles and edges misses no threat, and the header lists just the tiles that have edges (src/chart.stet).
+- **A spot or a route is unsettled only if a wave is near enough that it might change the answer,** or it has no distance and some wave is left. So once none is left, every answer is settled. No such wave is overlooked, and the chart's *header*, which `status` prints from, lists just the tiles that have pending work (src/chart.stet).
 - **Running the waves a tile at a time is the same as taking those steps on the whole chart.** A step changes only a cell and its neighbors, and depends on nothing that's more than two steps away (src/stepping.stet and src/locality.stet).
 - **Adding or dredging makes or removes just the shoals that it names,** and the waves never make or remove any (src/edits.stet).
 - **A wave stops at cells that it can't improve or invalidate.** A spreading step changes a neighbor only if that had no distance, or a larger one. A clearing step marks a neighbor for clearing only if that's farther out, and has no other way to its shoal. When shoals are dredged from a settled chart, no cell whose own shoal is still there is cleared, or gets another shoal or distance, even for a while (src/sparing.stet).
 - **A plan is safe.** Its route runs from one stop to the next, and touches no shoal and no avoided cell, even while work is pending. Its clearance, spot and shoal are those that `route` finds for its waypoints (src/plans.stet and src/fairways.stet).
-- **A plan is the best by what the cells hold.** No route is wider, and none that's as wide is shorter. With `--clearance`, it keeps that, and no route that does is shorter. "No route" means that there's none, and "widest has" gives the clearance of a widest route. A plan is settled just when the chart is, and the cells then hold what a fresh calculation gives. Both of these rest on two checks that are made on every call: that each leg is clear, and that the legs add up to the least possible length.
+- **A plan is the best by what the cells hold.** No route is wider, and none that's as wide is shorter. With `--clearance`, it keeps that, and no route that does is shorter. "No route" means that there's none, and "widest has" gives the clearance of a widest route. A plan is settled just when the chart is, and the cells then hold what a fresh calculation gives.
 
-**Those proofs stop at the pages.** They suppose that a page reads back as it was last written, and that a command starts from a new chart or from one that an earlier command saved. That the cache and the files do this, even after a restart, is only tested. The proofs are about calls that return, and say nothing of one that fails or panics.
+The two rules for plans rest on checks that are made on every call: that each leg is clear, and that the legs add up to the least possible length. If either can't be met, `plan` panics and prints no route for that stage.
 
 Also proved:
 - A cell reads back from its 8 bytes, and the header from its encoding.
-- The line for a spot or a route ends in `settled` or `unsettled` as its answer is, and has that answer's distance and shoal. With no distance, it says `none` if it's settled and `unknown` if not. A plan's line ends in the right word too.
-- An edit is saved before it's reported. The waves are saved every `--save-every` steps, and before they're reported. A query, including a plan, never edits a page or saves.
-- `compact` never edits a cell or moves the waves on, and saves the header that it found. It drops a tile only after reading it as all zeros, moves one by writing what it read, and saves the moves before it cuts off the slots that they left.
-- A save writes a manifest that holds the chart's header, and syncs it. It syncs the tiles before that, and after its last write to them. Given that manifest, a command starts with that same header. Reading the manifest back, and that it names the right pages, are only tested.
+- The line for a spot or a route ends in `settled` or `unsettled` as its answer is, and has that answer's distance and shoal. With no distance, it says `none` if it's settled and `unknown` if not. Of a plan's line, only the last word is proved. The waypoints and numbers that it prints are only tested.
+- An edit is saved before it's reported. The waves are saved every `--save-every` steps, and before they're reported. A query, including a plan, never edits a tile or saves.
+- `compact` never runs an edit or the waves, and saves the header that it found. The tiles that it drops as empty were read as all zeros. It moves a tile by writing what it read, and saves the moves before it shortens the file. That it never overwrites or cuts off a tile that's in use is only tested.
+- A save syncs `tiles` after its last write there, and then writes and syncs a `manifest` that holds the header. A command that's handed that header starts with the same pending work. That a save writes every changed tile, and that the `manifest` reads back and leads to them, is only tested.
 
 Only tested:
 - That the waves move on and finish, and that one shoal's wave visits no more cells than it has to. Waves that run together may step a cell more than once. Generated histories are compared with a fresh calculation, on tiles of 1 to 5 cells and across the seams of 64-cell ones.
-- That a plan's search ends and passes its checks, that none of its waypoints can be skipped, that they don't depend on a settled chart's history or the cache, and that "widest has" names the very spot that a plan without `--clearance` would. Generated plans are compared with a search of every possible leg, and test/plans.sh plans at full size. The rest of a plan's line, and its exit code, are tested by examples.
+- That a plan's search ends and passes its checks, that none of its waypoints can be skipped, that they don't depend on a settled chart's history or the cache, and that "widest has" names the very spot that a plan without `--clearance` would. Generated plans are compared with a search of every possible leg, and test/plans.sh plans at full size. A plan's exit code is tested by examples.
 - The order of the cells along a leg, which decides which of several equally tight ones is named.
-- Reading the command line and handing each answer to its line, the drawing that `show` makes with its `?` marks, and the counts of shoals and of pending cells.
+- Reading the command line and `--from` files, handing each answer to its line, the drawing that `show` makes with its `?` marks, and the counts of shoals and of pending cells.
 - That `compact` leaves just the tiles that are in use, in the space that it printed, and that every answer is the same afterward, even for a query that was running. test/compacts.sh also tries that at full size, with kills.
 - Kills, power cuts, failing disks and commands that overlap, in simulation, including what later commands do with the files that a failed one left. test/kills.sh also kills the built program, and checks spots and routes after each kill.
-- That damage is reported, for changed bytes, a short file and pages from an older save.
+- That damage is reported, for changed bytes, a short file and tiles from an older save.
 - That charts which earlier builds saved can still be read.
 
 Checked at run time: the manifest and each tile, against their checksums, whenever they're read from the disk, and that `tiles` is long enough, whenever a writer opens it. Each tile's turn is also checked to take at least one step.
