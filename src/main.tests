@@ -1,4 +1,5 @@
 // These tests run the real main on a simulated machine.
+import sim
 import tasks
 import server/scenarios {
   CommandResult, check_all_or_nothing, check_concurrent, main_host, power_loss, read_file_bytes,
@@ -642,5 +643,28 @@ test "two writers and a reader run at once, with many saves" with scenarios {
     charts: [List<Spot>] = [[west, east], [west, east, added], [east], [east, added]]
     expect charts.any(shoals => agrees(printed[2], shoals))
     expect_settled([east, added])
+  })
+}
+
+fn rename(from: Path, to: Path) { main_host().run_function(() => io.rename(from, to)) }
+
+test "a chart that's set aside during an add stays whole, and so does its successor"
+    with scenarios {
+  with_chart(() => {
+    // By this operation, the waves are under way.
+    _ = sim.pause_at_file_operation(
+      100,
+      1m,
+      () => output("c add 0,0 --save-every 10"),
+      _ => {
+        rename("c", "old")
+        _ = output("c create 10 4")
+        _ = output("c add 1,1")
+      },
+    )
+
+    expect output("c at 0,0") == "0,0: distance 2, shoal 1,1, settled\n"
+    expect output("old settle") == "took 0 steps, settled\n"
+    expect output("old at 69,2") == "69,2: distance 71, shoal 0,0, settled\n"
   })
 }
