@@ -153,6 +153,34 @@ fn plan_trip(take sea: Chart, stops: Stops, options: PlanOptions) {
 }
 
 fn run(folder: Path, cache: CachePages, command: Command) {
+  // The folder's name may come to mean another chart, so a command looks it up just once, and
+  // reaches the chart's files only through the folder that it opened.
+  claim io.Folder.open_to_read.calls.size
+      + io.Folder.open_to_edit.calls.size
+      + io.Folder.open_or_create.calls.size
+    <= 1
+  claim never uses files except [
+    read_areas,
+    io.Folder.open_to_read,
+    io.Folder.open_to_edit,
+    io.Folder.open_or_create,
+    io.Folder.lock,
+    io.Folder.exists,
+    io.Folder.read,
+    io.Folder.save,
+    io.Folder.save_new,
+    io.Folder.sync,
+    io.Folder.open,
+    io.Folder.open_to_write,
+    io.File.lock,
+    io.File.unlock,
+    io.File.size,
+    io.File.read_exact,
+    io.File.write_at,
+    io.File.resize,
+    io.File.sync,
+  ]
+
   // A query never changes the chart.
   claim if command is :status | :at(_) | :route(_) | :plan(_, _) | :show(_) {
     Pager.edit_page never called and Pager.commit never called

@@ -1,4 +1,5 @@
 // These tests run the real main on a simulated machine.
+import file_details
 import sim
 import tasks
 import server/scenarios {
@@ -666,5 +667,72 @@ test "a chart that's set aside during an add stays whole, and so does its succes
     expect output("c at 0,0") == "0,0: distance 2, shoal 1,1, settled\n"
     expect output("old settle") == "took 0 steps, settled\n"
     expect output("old at 69,2") == "69,2: distance 71, shoal 0,0, settled\n"
+  })
+}
+
+// Makes an unsettled chart of small tiles, which has space to give back.
+fn make_chart(folder: Str, width: Int) {
+  tiling = Tiling { width, height: 3, tile_side: 3 }
+  main_host().run_function(() => chart.create("./{folder}", tiling))
+  _ = output("{folder} add 0,0")
+  _ = output("{folder} add {width - 1},2 --steps 1")
+}
+
+fn files_of(folder: Str) -> List<List<u8>?> {
+  ["{folder}/manifest", "{folder}/tiles"].map(name => read_file_bytes(name))
+}
+
+table AnyCommand | arguments: Str {
+  create         | "create 2 2"
+  add            | "add 2,1 --save-every 8"
+  dredge         | "dredge 0,0 --steps 2"
+  settle         | "settle"
+  compact        | "compact"
+  show           | "show --cache 1"
+}
+
+test "whenever another chart takes its name, a command works on just one of the two"
+    with scenarios {
+  set_time_limit(120s)
+  command = each(AnyCommand.all)
+  is_link = each(false, true)
+  operation = each(1..=70)
+  scenarios.run(main, autostart: false, () => {
+    // What the command does to each chart when nothing moves.
+    for folder in ["first", "first_alone"] {
+      main_host().run_function(() => io.make_folders("./{folder}"))
+      if command is not :create { make_chart(folder, 4) }
+    }
+
+    for folder in ["second", "second_alone"] { make_chart(folder, 5) }
+    before = ["first", "second"].map(folder => files_of(folder))
+    alone = ["first", "second"].map(folder => run_command("{folder}_alone {command.arguments}"))
+
+    main_host().run_function(() => {
+      if is_link { file_details.make_symlink("first", "c") } else { io.rename("first", "c") }
+    })
+
+    (outcome, swap) = sim.pause_at_file_operation(
+      operation,
+      1m,
+      () => run_command("c {command.arguments}"),
+      _ => main_host().run_function(() => {
+        if is_link { io.remove("c") } else { io.rename("c", "first") }
+        if is_link { file_details.make_symlink("second", "c") } else { io.rename("second", "c") }
+      }),
+    )
+
+    if operation == 70 { expect swap is none }  // So no operation was left out.
+    if not is_link {
+      rename("c", if swap is none { "first" } else { "second" })
+    }
+
+    after = ["first", "second"].map(folder => files_of(folder))
+    outcomes = [[files_of("first_alone"), before[1]], [before[0], files_of("second_alone")]]
+    expect any chosen in 0..2 {
+      after == outcomes[chosen]
+        and outcome.exit_code == alone[chosen].exit_code
+        and outcome.stdout == alone[chosen].stdout
+    }
   })
 }
