@@ -17,6 +17,7 @@ None.
 11. Planning never changes the chart.
 12. After `compact`, the tiles take just the space that it printed: 32 KiB for each one that has a shoal, a distance or pending work.
 13. Every answer is the same after `compact` as before it, down to the shoal that it names and its last word. That holds for a query that's running, and if `compact` is killed or fails.
+14. No command harms a chart other than the one that it's working on.
 
 ## Other rules
 - The chart's border isn't a hazard. Only shallow cells count.
@@ -33,6 +34,8 @@ None.
 - `compact` works in place, so the only free space that it needs is for a new `manifest`. If it's killed or fails, running it again finishes the job.
 - `compact` reads every stored tile first. If one is damaged, it exits with 3 and leaves the chart as it was.
 - A damaged chart isn't repaired. Queries that don't need the damaged tile still work. Edits outside it are still saved, but once a wave has an edge in or beside it, the chart never settles, and the waves everywhere else may wait behind that one for good. A `tiles` that has lost a tile by being cut short stops every writer.
+- A command stays with the folder that it opened, wherever that's moved, even while it waits its turn. If the folder is deleted, a writer stops with exit code 1.
+- A chart's folder may be a symbolic link, but a `tiles` or `manifest` that is one gives exit code 1.
 - A chart that has lost one of its two files gives exit code 1, and `create` refuses its folder.
 - To a plan, a cell that's being cleared has no distance, just as `at` and `route` say, so it's open water. While work is pending, a planned route with no distance on it has `clearance unknown`.
 - A plan reads only the tiles that its search comes to, and never for an avoided cell, so `--avoid` can steer it around a damaged tile. If it does come to one, it stops there, and the lines of the earlier stages stand.

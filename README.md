@@ -103,8 +103,6 @@ In one run on a chart of 8,192 by 8,192, loading 20,000 shoals took 9 s and 140 
 
 **The proofs stop short of the files.** They suppose that a tile reads back as it was last written, and that each command starts from a new chart or from what the last one saved. That the cache, a save and `compact` really keep every tile is only tested. The proofs also say nothing about speed, or about a command that fails or panics.
 
-They suppose, too, that a chart's folder stays where it is. **Don't move or replace it while a command is changing it,** since that can destroy both charts (REVIEWS.md).
-
 These are proved for any size of chart and tile, and any order of additions, dredgings and wave steps:
 - **A spot's settled answer is right.** It has the distance that a fresh calculation gives, and names a shoal that's really at that distance. A settled `none` means that the chart has no shoals (src/soundings.stet).
 - **A route's settled clearance is right.** No shoal is nearer than that to any cell that the route touches, and the spot that's named is on the route, at that distance from its shoal (src/routes.stet and src/clearances.stet). A leg has every cell that its line touches, even at a corner, and no others (src/legs.stet).
@@ -122,6 +120,7 @@ Also proved:
 - A cell reads back from its 8 bytes, and the header from its encoding.
 - The line for a spot or a route ends in `settled` or `unsettled` as its answer is, and has that answer's distance and shoal. With no distance, it says `none` if it's settled and `unknown` if not. Of a plan's line, only the last word is proved. The waypoints and numbers that it prints are only tested.
 - An edit is saved before it's reported. The waves are saved every `--save-every` steps, and before they're reported. A query, including a plan, never edits a tile or saves.
+- A command opens its chart's folder at most once, and reaches no file but through that, apart from those that `--from` names.
 - `compact` never runs an edit or the waves, and saves the header that it found. The tiles that it drops as empty were read as all zeros. It moves a tile by writing what it read, and saves the moves before it shortens the file. That it never overwrites or cuts off a tile that's in use is only tested.
 - A save syncs `tiles` after its last write there, and then writes and syncs a `manifest` that holds the header. A command that's handed that header starts with the same pending work. That a save writes every changed tile, and that the `manifest` reads back and leads to them, is only tested.
 
@@ -132,6 +131,7 @@ Only tested:
 - Reading the command line and `--from` files, handing each answer to its line, the drawing that `show` makes with its `?` marks, and the counts of shoals and of pending cells.
 - That `compact` leaves just the tiles that are in use, in the space that it printed, and that every answer is the same afterward, even for a query that was running. test/compacts.sh also tries that at full size, with kills.
 - Kills, power cuts, failing disks and commands that overlap, in simulation, including what later commands do with the files that a failed one left. test/kills.sh also kills the built program, and checks spots and routes after each kill.
+- That a command stays with its chart if the folder is moved or replaced, at any of its file operations. test/folders.sh also moves one under the built program.
 - That damage is reported, for changed bytes, a short file and tiles from an older save.
 - That charts which earlier builds saved can still be read.
 

@@ -106,10 +106,9 @@ pub fn create(folder: Path, tiling: Tiling) {
 
 // Leaves only the tiles that are in use. One whose spots have no cells is a page of zeros.
 pub fn compact(folder: Path) -> Usage {
-  // The pager can't tell if the header is damaged. It would wait for this reader, so close it.
-  checked = Chart.of(Pager.open_to_read(folder, 1))
-  _ = take checked
-  pager.compact(folder)
+  // The pager can't tell if the header is damaged.
+  checked = Chart.of(Pager.open_to_write(folder, 1))
+  (take checked.pager).compact()
 }
 
 pub proof fn a_new_chart_is_valid(sea: Chart, layout: Tiling) {

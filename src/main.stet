@@ -153,17 +153,14 @@ fn plan_trip(take sea: Chart, stops: Stops, options: PlanOptions) {
 }
 
 fn run(folder: Path, cache: CachePages, command: Command) {
-  // The folder's name may come to mean another chart, so a command looks it up just once, and
+  // The folder's name may come to mean another chart, so a command opens it just once, and
   // reaches the chart's files only through the folder that it opened.
-  claim io.Folder.open_to_read.calls.size
-      + io.Folder.open_to_edit.calls.size
-      + io.Folder.open_or_create.calls.size
-    <= 1
+  claim io.Folder.open_to_read.calls.size + io.Folder.open_to_edit.calls.size <= 1
   claim never uses files except [
     read_areas,
+    io.make_folders,
     io.Folder.open_to_read,
     io.Folder.open_to_edit,
-    io.Folder.open_or_create,
     io.Folder.lock,
     io.Folder.exists,
     io.Folder.read,

@@ -10,6 +10,9 @@
 // Writers take turns, by a lock on the folder. A reader keeps the commit that it opened, and holds
 // a shared lock on `tiles`, which only stops writers from reusing slots. Neither waits for the
 // other, except that `compact` waits for readers, since it can't do without those slots.
+//
+// The folder is opened once, and its files are only reached through that. So if it's moved or
+// replaced, a Pager stays with the one that it began on.
 import bytes { Bytes }
 import crc
 import io
@@ -69,18 +72,27 @@ fn Manifest.unseal(sealed: [u8]) -> Manifest? {
   bytes.try_decode<Manifest>(try body.strip_prefix(magic))
 }
 
-fn Manifest.load(folder: Path) -> Manifest {
-  sealed = io.read("{folder}/manifest")
+fn Manifest.load(folder: io.Folder) -> Manifest {
+  sealed = folder.read("manifest")
 
   // A writer that was killed may have replaced the manifest without making that durable. A power
   // cut could then take back what a reader has answered, or bring back slots that a writer has
   // reused.
-  io.sync(folder)
+  folder.sync()
   Manifest.unseal(sealed) else fail Damaged.manifest
 }
 
-fn check_exists(folder: Path) {
-  if not io.exists("{folder}/manifest") { fail NoChart {} }
+fn open_chart_folder(path: Path, to_edit: Bool) -> io.Folder {
+  folder = (if to_edit {
+    io.Folder.open_to_edit(path)
+  } else {
+    io.Folder.open_to_read(path)
+  }) catch io.Error { reason: :missing | :not_folder, .. } {
+    fail NoChart {}
+  }
+
+  if not folder.exists("manifest") { fail NoChart {} }
+  folder
 }
 
 data Page { contents: List<u8>, is_dirty: Bool }
@@ -94,7 +106,7 @@ pub spec fn Contents.page(self, number: Int) -> [u8] {
 
 // Once a call has failed, drop the Pager. The files still hold a whole commit.
 pub type Pager {
-  folder: Path,
+  folder: io.Folder,
   file: io.File,
   writer_lock: io.Lock?,
   manifest: Manifest,
@@ -117,22 +129,23 @@ pub type Pager {
 }
 
 // Fails with `exists`, and changes nothing, if the folder has any part of a chart.
-pub fn create(folder: Path, page_size: PageSize, root: [u8]) {
-  if io.exists("{folder}/manifest") { fail io.error("{folder}/manifest", :exists) }
-  io.make_folders(folder)
-  file = io.open_to_write("{folder}/tiles")
+pub fn create(path: Path, page_size: PageSize, root: [u8]) {
+  io.make_folders(path)
+  folder = io.Folder.open_to_edit(path)
+  if folder.exists("manifest") { fail folder.error("manifest", :exists) }
+  file = folder.open_to_write("tiles")
 
   // An empty one is what an interrupted `create` leaves.
   if file.size() > 0 { fail file.error(:exists) }
   manifest = Manifest { page_size, pages: Map(), root: copy root, synced_slots: 0 }
-  io.save_new("{folder}/manifest", manifest.sealed())
+  folder.save_new("manifest", manifest.sealed())
 }
 
-pub fn Pager.open_to_read(folder: Path, cache_pages: CachePages) -> Pager {
-  check_exists(folder)
+pub fn Pager.open_to_read(path: Path, cache_pages: CachePages) -> Pager {
+  folder = open_chart_folder(path, to_edit: false)
 
   // The lock has to come before the manifest is read.
-  file = io.open("{folder}/tiles")
+  file = folder.open("tiles")
   file.lock(shared: true)
   manifest = Manifest.load(folder)
   Pager {
@@ -147,16 +160,20 @@ pub fn Pager.open_to_read(folder: Path, cache_pages: CachePages) -> Pager {
 }
 
 // Waits for any other writer to finish.
-pub fn Pager.open_to_write(folder: Path, cache_pages: CachePages) -> Pager {
-  check_exists(folder)
-  writer_lock = io.lock("{folder}/")
+pub fn Pager.open_to_write(path: Path, cache_pages: CachePages) -> Pager {
+  Pager.take_turn(open_chart_folder(path, to_edit: true), cache_pages)
+}
+
+fn Pager.take_turn(take folder: io.Folder, cache_pages: CachePages) -> Pager {
+  writer_lock = folder.lock()
   manifest = Manifest.load(folder)
+  file = folder.open_to_write("tiles", create: false)
   var pager = Pager {
     folder,
+    file,
     writer_lock,
     contents: proof_only(Contents { page_size: manifest.page_size, pages: SpecMap() }),
     manifest,
-    file: io.open_to_write("{folder}/tiles", create: false),
     cache: lru.Lru.new(cache_pages, 0),
     cache_pages,
   }
@@ -166,6 +183,8 @@ pub fn Pager.open_to_write(folder: Path, cache_pages: CachePages) -> Pager {
   pager.free_retired_slots()
   pager
 }
+
+fn Pager.end_turn(take self) -> io.Folder { take @folder }
 
 pub fn Pager.root(self) -> [u8] { @manifest.root }
 pub fn Pager.page_size(self) -> PageSize { @manifest.page_size }
@@ -207,12 +226,12 @@ pub fn Pager.commit(edit self, take root: List<u8>) {
   require @writer_lock is not none
 
   // The manifest is only replaced once the pages that it names are on the disk.
-  claim before io.save(_, _) { io.File.sync returned _ }
+  claim before io.Folder.save(_, _, _) { io.File.sync returned _ }
   claim before io.File.write_at(_, _, _) { io.File.sync never called }
-  claim if succeeds { io.save returned _ }
+  claim if succeeds { io.Folder.save returned _ }
 
   // What's saved has this root, and is synced too.
-  claim before io.save(_, written, is_durable) {
+  claim before io.Folder.save(_, _, written, _, is_durable) {
     is_durable
       and any Manifest.sealed(manifest) returned sealed {
         sealed == written and manifest.root == root
@@ -228,7 +247,7 @@ pub fn Pager.commit(edit self, take root: List<u8>) {
   @file.sync()
   @manifest.synced_slots = @slot_count
   @manifest.root = root
-  io.save("{@folder}/manifest", @manifest.sealed())
+  @folder.save("manifest", @manifest.sealed())
 
   @moved.clear()
   @retired.append(replace(edit @left_behind, []))
@@ -239,17 +258,16 @@ pub fn Pager.commit(edit self, take root: List<u8>) {
 pub data Usage { pages: Size, bytes: Size }
 
 // Shrinks `tiles` to a slot for each page that isn't all zeros. Holds one page in memory at a time.
-pub fn compact(folder: Path) -> Usage {
-  loop {
-    var pager = Pager.open_to_write(folder, 1)
-    if pager.try_compact() {
-      return Usage { pages: pager.manifest.pages.size, bytes: pager.file.size() }
-    }
-
+pub fn Pager.compact(take self) -> Usage {
+  var pager = self
+  while not pager.try_compact() {
     // A reader may stay for good, so wait for it without keeping other writers out.
-    _ = take pager
-    io.open_to_write("{folder}/tiles", create: false).lock()
+    folder = pager.end_turn()
+    folder.open_to_write("tiles", create: false).lock()
+    pager = Pager.take_turn(folder, 1)
   }
+
+  Usage { pages: pager.manifest.pages.size, bytes: pager.file.size() }
 }
 
 // Returns false if a reader was in the way. Each stage ends in a commit, and only the next one uses

@@ -193,6 +193,8 @@ test "no two pages share a disk block, so a torn write can't reach a saved one" 
     == [8, 8, 8, 8]
 }
 
+fn compact(folder: Path) -> Usage { Pager.open_to_write(folder, 1).compact() }
+
 // Commits these bytes to the four pages.
 fn write_each(fillings: [u8]) {
   var pager = Pager.open_to_write("c", 2)
@@ -249,7 +251,7 @@ test "a power cut while compacting loses nothing, and compacting again finishes"
 test "compacting reports a damaged page, even a blank one, and changes nothing" {
   create_sparse()
   number = each(0..4)
-  slot = Manifest.load("c").pages[number].slot
+  slot = Pager.open_to_read("c", 1).manifest.pages[number].slot
   Fs.files["c/tiles"][slot * disk_block_size] ^= 2
   before = copy Fs.files
   expect compact("c") fails Damaged.page(number)
@@ -275,6 +277,35 @@ test "compacting waits for a reader, and meanwhile holds up no other reader or w
   )
 
   expect_compact(usage, [4, 0, 0, 5])
+}
+
+test "a writer that's waiting, for its turn or for a reader, stays with a folder that's replaced" {
+  create_sparse()
+  create("new", 8, [0])
+  new_files = ["manifest", "tiles"].map(name => io.read("new/{name}"))
+  var holder: Pager? = if each(true, false) {
+    Pager.open_to_write("c", 1)
+  } else {
+    Pager.open_to_read("c", 1)
+  }
+
+  (_, usage) = simulate(
+    only: [],
+    () => tasks.all(
+      () => {
+        _ = tasks.sleep(5s)
+        io.rename("c", "old")
+        io.rename("new", "c")
+        holder = none
+      },
+      () => compact("c"),
+    ),
+  )
+
+  expect ["manifest", "tiles"].map(name => io.read("c/{name}")) == new_files
+  io.rename("c", "new")
+  io.rename("old", "c")
+  expect_compact(usage, [0, 2, 0, 3])
 }
 
 test "a reader that comes at any point of compacting keeps its pages" {

@@ -1,0 +1,46 @@
+#!/bin/sh
+# Moves charts' folders under the built program, on a real disk.
+set -eu
+
+expect_output() {
+  expected=$1
+  shift
+  actual=$("$PROGRAM" "$@")
+  [ "$actual" = "$expected" ] || { echo "$*: expected '$expected', but got '$actual'"; exit 1; }
+}
+
+# Starts an add that takes about a second, and suspends it once its waves are under way.
+start_adding() {
+  : > added
+  "$PROGRAM" "$1" add 0,0 > added &
+  adding=$!
+  until [ -s added ]; do
+    kill -0 "$adding"
+    sleep 0.01
+  done
+  kill -STOP "$adding"
+  trap 'kill -KILL "$adding"' EXIT
+}
+
+finish_adding() {
+  kill -CONT "$adding"
+  trap - EXIT
+  wait "$adding"
+}
+
+"$PROGRAM" bay create 4096 4096
+start_adding bay
+mv bay old
+"$PROGRAM" bay create 10 4
+"$PROGRAM" bay add 1,1 > out
+finish_adding
+expect_output '0,0: distance 2, shoal 1,1, settled' bay at 0,0
+expect_output '4095,4095: distance 8190, shoal 0,0, settled' old at 4095,4095
+
+"$PROGRAM" sound create 4096 4096
+ln -s sound current
+start_adding current
+ln -sfn bay current
+finish_adding
+expect_output '0,0: distance 2, shoal 1,1, settled' bay at 0,0
+expect_output '4095,4095: distance 8190, shoal 0,0, settled' sound at 4095,4095
