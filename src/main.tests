@@ -736,3 +736,22 @@ test "whenever another chart takes its name, a command works on just one of the 
     }
   })
 }
+
+// Does what `cp -al c copy` does.
+fn link_copy() {
+  main_host().run_function(() => {
+    io.make_folders("copy")
+    for name in ["manifest", "tiles"] { file_details.make_hard_link("c/{name}", "copy/{name}") }
+  })
+}
+
+test "editing a chart doesn't ruin a hard-linked copy" with scenarios {
+  scenarios.run(main, autostart: false, () => {
+    _ = output("c create 10 4")
+    _ = output("c add 1,1")
+    link_copy()
+    outcome = run_command("c add 8,0")
+    expect output("copy at 0,0") == "0,0: distance 2, shoal 1,1, settled\n"
+    expect outcome.exit_code == 1
+  })
+}
