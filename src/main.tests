@@ -755,3 +755,58 @@ test "editing a chart doesn't ruin a hard-linked copy" with scenarios {
     expect outcome.exit_code == 1
   })
 }
+
+const writers: List<Text> = ["add 2,1 --save-every 4", "dredge 0,0", "settle", "compact"]
+
+test "while two folders share their tiles, only queries work, until one of them is deleted"
+    with scenarios {
+  (used, other) = each(("c", "copy"), ("copy", "c"))
+  scenarios.run(main, autostart: false, () => {
+    for folder in ["c", "alone"] { make_chart(folder, 4) }
+    if each(false, true) {
+      for folder in ["c", "alone"] { _ = output("{folder} settle") }
+    }
+
+    link_copy()
+    for writer in writers {
+      expect run_command("{used} {writer}") == failure(
+        1,
+        "the chart shares its tiles with another folder through a hard link, so a change would "
+          + "ruin that one (a plain copy, made with cp -r, will work)",
+      )
+      expect files_of(used) == files_of("alone") and files_of(other) == files_of("alone")
+    }
+
+    for query in ["status", "show", "at 1,1", "route 0,2 3,0", "plan 0,2 3,0"] {
+      expect output("{used} {query}") == output("alone {query}")
+    }
+
+    main_host().run_function(() => io.remove_tree("./{other}"))
+    for writer in writers { expect output("{used} {writer}") == output("alone {writer}") }
+  })
+}
+
+test "whenever a chart's files are linked or moved into another folder, a writer spares that one"
+    with scenarios {
+  set_time_limit(120s)
+  (writer, is_moved, operation) = (each(writers), each(false, true), each(1..=120))
+  scenarios.run(main, autostart: false, () => {
+    make_chart("c", 4)
+    (_, drawing) = sim.pause_at_file_operation(
+      operation,
+      1m,
+      () => run_command("c {writer}"),
+      _ => {
+        link_copy()
+        if is_moved {
+          for name in ["c/manifest", "c/tiles"] { remove_file(name) }
+        }
+
+        output("copy show")
+      },
+    )
+
+    if operation == 120 { expect drawing is none }  // So no operation was left out.
+    if drawing is some(before) { expect output("copy show") == before }
+  })
+}
