@@ -35,6 +35,7 @@ None.
 - `compact` reads every stored tile first. If one is damaged, it exits with 3 and leaves the chart as it was.
 - A damaged chart isn't repaired. Queries that don't need the damaged tile still work. Edits outside it are still saved, but once a wave has an edge in or beside it, the chart never settles, and the waves everywhere else may wait behind that one for good. A `tiles` that has lost a tile by being cut short stops every writer.
 - A command stays with the folder that it opened, wherever that's moved, even while it waits its turn. If the folder is deleted, a writer stops with exit code 1.
+- Any second name for `tiles` stops every writer, even a `settle` that has nothing to do. A writer that's already running stops with exit code 1 at its next save, and so does one whose `tiles` has been moved out of the folder or replaced.
 - A chart's folder may be a symbolic link, but a `tiles` or `manifest` that is one gives exit code 1.
 - A chart that has lost one of its two files gives exit code 1, and `create` refuses its folder.
 - To a plan, a cell that's being cleared has no distance, just as `at` and `route` say, so it's open water. While work is pending, a planned route with no distance on it has `clearance unknown`.

@@ -46,7 +46,13 @@ clearance 3 at 8,3, shoal 8,0, settled
 
 `add`, `dredge` and `settle` take `--steps N` to stop after N cells of work, and `--save-every N` to choose how much work a kill can lose. `--cache TILES` limits the tiles in memory, which is 128 MiB of them by default. Writers take turns, and queries can run beside them.
 
-The exit code is 1 if a file can't be read or written or there's no chart, 2 for a bad argument or a spot off the chart, 3 for a damaged chart, and 4 if a stage of a plan has no route. Being unsettled doesn't change the code, so read an answer's last word.
+The exit code is 1 if a file can't be read or written, there's no chart or its tiles are hard-linked, 2 for a bad argument or a spot off the chart, 3 for a damaged chart, and 4 if a stage of a plan has no route. Being unsettled doesn't change the code, so read an answer's last word.
+
+### Copying
+
+To copy a chart, wait until no `add`, `dredge`, `settle` or `compact` is running on it, and then copy its whole folder with `cp -r bay backup`. Queries and pending work don't matter. **A copy that's made while a command is changing the chart may be damaged,** and `status` won't show that. On Linux, `flock bay cp -r bay backup` takes its turn with the writers, so it's safe at any time.
+
+A copy that's made of hard links, as by `cp -al`, shares the chart's tiles. Queries work on both folders, but `add`, `dredge`, `settle` and `compact` change nothing and exit with 1 until one of the two is deleted. A plain copy of either works as usual.
 
 ### Compacting
 
@@ -131,8 +137,8 @@ Only tested:
 - Reading the command line and `--from` files, handing each answer to its line, the drawing that `show` makes with its `?` marks, and the counts of shoals and of pending cells.
 - That `compact` leaves just the tiles that are in use, in the space that it printed, and that every answer is the same afterward, even for a query that was running. test/compacts.sh also tries that at full size, with kills.
 - Kills, power cuts, failing disks and commands that overlap, in simulation, including what later commands do with the files that a failed one left. test/kills.sh also kills the built program, and checks spots and routes after each kill.
-- That a command stays with its chart if the folder is moved or replaced, at any of its file operations. test/folders.sh also moves one under the built program.
+- That a command stays with its chart if the folder is moved or replaced, at any of its file operations. Likewise, that a writer spares a hard-linked copy, whenever that's made. test/folders.sh also tries both with the built program.
 - That damage is reported, for changed bytes, a short file and tiles from an older save.
 - That charts which earlier builds saved can still be read.
 
-Checked at run time: the manifest and each tile, against their checksums, whenever they're read from the disk, and that `tiles` is long enough, whenever a writer opens it. Each tile's turn is also checked to take at least one step.
+Checked at run time: the manifest and each tile, against their checksums, whenever they're read from the disk, and that `tiles` is long enough, whenever a writer opens it. That `tiles` is still in the folder and has no other name is checked then, and before and after each save. Each tile's turn is also checked to take at least one step.

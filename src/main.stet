@@ -1,10 +1,11 @@
 // The command line: shoal CHART COMMAND ...
 import cli
+import file_details
 import io
 import ./chart { Chart, OffChart }
 import ./edits { Change }
 import ./geometry { Area, Spot }
-import ./pager { CachePages, Damaged, NoChart, Pager }
+import ./pager { CachePages, Damaged, NoChart, Pager, SharedTiles }
 import ./plans { LeastClearance }
 import ./reports
 import ./routes
@@ -163,6 +164,7 @@ fn run(folder: Path, cache: CachePages, command: Command) {
     io.Folder.open_to_edit,
     io.Folder.lock,
     io.Folder.exists,
+    io.Folder.stat,
     io.Folder.read,
     io.Folder.save,
     io.Folder.save_new,
@@ -172,10 +174,12 @@ fn run(folder: Path, cache: CachePages, command: Command) {
     io.File.lock,
     io.File.unlock,
     io.File.size,
+    io.File.stat,
     io.File.read_exact,
     io.File.write_at,
     io.File.resize,
     io.File.sync,
+    file_details.metadata_of,
   ]
 
   // A query never changes the chart.
@@ -227,6 +231,7 @@ fn main() -> u8 {
     return match failure {
       io.Error(e) => io.report(1, "shoal: {e}")
       NoChart(e) => io.report(1, "shoal: {e}")
+      SharedTiles(e) => io.report(1, "shoal: {e}")
       OffChart(e) => io.report(2, "shoal: {e}")
       BadLine(e) => io.report(2, "shoal: {e}")
       Damaged(e) => io.report(3, "shoal: {e}")

@@ -1,5 +1,4 @@
 // These tests run the real main on a simulated machine.
-import file_details
 import sim
 import tasks
 import server/scenarios {
@@ -679,7 +678,10 @@ fn make_chart(folder: Str, width: Int) {
 }
 
 fn files_of(folder: Str) -> List<List<u8>?> {
-  ["{folder}/manifest", "{folder}/tiles"].map(name => read_file_bytes(name))
+  main_host().run_function(() => ["manifest", "tiles"].map(name => {
+    path: Path = "./{folder}/{name}"
+    if io.exists(path) { io.read(path) } else { none }
+  }))
 }
 
 table AnyCommand | arguments: Str {
@@ -696,7 +698,7 @@ test "whenever another chart takes its name, a command works on just one of the 
   set_time_limit(120s)
   command = each(AnyCommand.all)
   is_link = each(false, true)
-  operation = each(1..=70)
+  operation = each(1..=100)
   scenarios.run(main, autostart: false, () => {
     // What the command does to each chart when nothing moves.
     for folder in ["first", "first_alone"] {
@@ -722,7 +724,7 @@ test "whenever another chart takes its name, a command works on just one of the 
       }),
     )
 
-    if operation == 70 { expect swap is none }  // So no operation was left out.
+    if operation == 100 { expect swap is none }  // So no operation was left out.
     if not is_link {
       rename("c", if swap is none { "first" } else { "second" })
     }
@@ -792,21 +794,25 @@ test "whenever a chart's files are linked or moved into another folder, a writer
   (writer, is_moved, operation) = (each(writers), each(false, true), each(1..=120))
   scenarios.run(main, autostart: false, () => {
     make_chart("c", 4)
-    (_, drawing) = sim.pause_at_file_operation(
+    (_, link) = sim.pause_at_file_operation(
       operation,
       1m,
       () => run_command("c {writer}"),
       _ => {
         link_copy()
         if is_moved {
-          for name in ["c/manifest", "c/tiles"] { remove_file(name) }
+          for name in ["manifest", "tiles"] {
+            main_host().run_function(() => io.remove("c/{name}"))
+          }
         }
 
-        output("copy show")
+        for index, contents in files_of("copy") {
+          write_file("plain/{["manifest", "tiles"][index]}", contents else panic("it was linked"))
+        }
       },
     )
 
-    if operation == 120 { expect drawing is none }  // So no operation was left out.
-    if drawing is some(before) { expect output("copy show") == before }
+    if operation == 120 { expect link is none }  // So no operation was left out.
+    if link is not none { expect output("copy show") == output("plain show") }
   })
 }

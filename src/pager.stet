@@ -15,6 +15,7 @@
 // replaced, a Pager stays with the one that it began on.
 import bytes { Bytes }
 import crc
+import file_details
 import io
 import lru
 
@@ -44,6 +45,14 @@ pub data NoChart {}
 
 pub NoChart is Shown {
   fn text(self) -> LogLine { "there's no chart there (make one with create)" }
+}
+
+pub data SharedTiles {}
+
+pub SharedTiles is Shown {
+  fn text(self) -> LogLine {
+    "the chart shares its tiles with another folder through a hard link, so a change would ruin that one (a plain copy, made with cp -r, will work)"
+  }
 }
 
 data Stored { slot: Slot, checksum: u32 }
@@ -178,6 +187,7 @@ fn Pager.take_turn(take folder: io.Folder, cache_pages: CachePages) -> Pager {
     cache_pages,
   }
 
+  pager.check_tiles_are_ours()
   pager.cut_off_unsynced_slots()
   pager.retire_unused_slots()
   pager.free_retired_slots()
@@ -245,6 +255,7 @@ pub fn Pager.commit(edit self, take root: List<u8>) {
   }
 
   @file.sync()
+  @check_tiles_are_ours()
   @manifest.synced_slots = @slot_count
   @manifest.root = root
   @folder.save("manifest", @manifest.sealed())
@@ -333,6 +344,14 @@ fn Pager.outwait_readers(edit self) -> Bool {
   @retired.is_empty()
 }
 
+// Another folder's manifest may need any slot of a file that it has too. A link or a move can come
+// at any time, so this is checked again before each commit, and before any slots are freed.
+fn Pager.check_tiles_are_ours(self) {
+  if file_details.metadata_of(@file).links > 1 { fail SharedTiles {} }
+  named = @folder.stat("tiles") else fail @file.error(:missing)
+  if not named.is_same_file(@file.stat()) { fail @file.error(:changed) }
+}
+
 fn Pager.slot_size(self) -> Int { @page_size().round_up(disk_block_size) }
 
 // Space that a file gained in a sync that failed stays lost, even if it's written and synced again,
@@ -362,6 +381,7 @@ fn Pager.retire_unused_slots(edit self) {
 fn Pager.free_retired_slots(edit self, wait: Duration = 0s) {
   @file.lock(wait: wait) catch io.Error { reason: :busy, .. } { return }
   @file.unlock()
+  @check_tiles_are_ours()
   @free.append(replace(edit @retired, []))
 }
 

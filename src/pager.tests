@@ -134,6 +134,20 @@ test "writers take turns" {
   expect saved_fillings() == [4, 1, 1, 1]
 }
 
+test "a writer doesn't save over another chart's files that were moved into its folder" {
+  create_ones()
+  create("backup", 8, [9])
+  var pager = Pager.open_to_write("c", 2)
+  pager.fill(0, 2)
+  for name in ["manifest", "tiles"] {
+    io.rename("c/{name}", "old_{name}")
+    io.rename("backup/{name}", "c/{name}")
+  }
+
+  expect pager.commit([2]) fails io.Error { reason: :changed, .. }
+  expect Pager.open_to_read("c", 1).root() == [9] and saved_fillings() == [0, 0, 0, 0]
+}
+
 test "a changed byte or a short file is reported" {
   create_ones()
   name = each("c/manifest", "c/tiles")

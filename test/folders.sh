@@ -1,5 +1,5 @@
 #!/bin/sh
-# Moves charts' folders under the built program, on a real disk.
+# Moves and copies charts' folders under the built program, on a real disk.
 set -eu
 
 expect_output() {
@@ -44,3 +44,13 @@ ln -sfn bay current
 finish_adding
 expect_output '0,0: distance 2, shoal 1,1, settled' bay at 0,0
 expect_output '4095,4095: distance 8190, shoal 0,0, settled' sound at 4095,4095
+
+cp -al bay linked
+code=0
+"$PROGRAM" bay add 8,0 > out 2> error || code=$?
+[ "$code" = 1 ] && grep -q 'plain copy' error || { echo "add exited with $code"; exit 1; }
+expect_output '0,0: distance 2, shoal 1,1, settled' linked at 0,0
+cp -r linked plain
+expect_output 'compacted to 1 tile, 32 KiB' plain compact
+rm -r linked
+expect_output 'compacted to 1 tile, 32 KiB' bay compact
