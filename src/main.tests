@@ -816,3 +816,17 @@ test "whenever a chart's files are linked or moved into another folder, a writer
     if link is not none { expect output("copy show") == output("plain show") }
   })
 }
+
+test "two jobs that each create a chart and add to it both add" with scenarios {
+  set_time_limit(120s)
+  scenarios.run(main, autostart: false, () => {
+    created = simulate(only: [], () => tasks.map(["1,1", "2,2"], spot => {
+      outcome = run_command("bay create 5 5")
+      expect output("bay add {spot}").starts_with("added 1 shoal\n")
+      outcome.exit_code
+    }))
+
+    expect created.sorted() == [0, 1]
+    expect output("bay status") == "5 by 5, 2 shoals, settled\n"
+  })
+}
