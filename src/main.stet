@@ -182,6 +182,11 @@ fn run(folder: Path, cache: CachePages, command: Command) {
     file_details.metadata_of,
   ]
 
+  // No file is made, replaced or opened for writing until the command has had to wait its turn.
+  claim before io.Folder.open_to_write(_, _, _, _, _) { io.Folder.lock returned _ }
+  claim before io.Folder.save_new(_, _, _, _, _) { io.Folder.lock returned _ }
+  claim before io.Folder.save(_, _, _, _, _) { io.Folder.lock returned _ }
+
   // A query never changes the chart.
   claim if command is :status | :at(_) | :route(_) | :plan(_, _) | :show(_) {
     Pager.edit_page never called and Pager.commit never called

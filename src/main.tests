@@ -830,3 +830,32 @@ test "two jobs that each create a chart and add to it both add" with scenarios {
     expect output("bay status") == "5 by 5, 2 shoals, settled\n"
   })
 }
+
+// Each of these is refused once the chart is there.
+const refusals: List<Text> = ["create 4 4", "add 9,9", "dredge 0,0 9,9", "at 9,9"]
+
+test "wherever a command is held up on its way to being refused, it makes no other fail"
+    with scenarios {
+  set_time_limit(120s)
+  (held_up, has_chart, operation) = (each(refusals), each(false, true), each(1..=40))
+  scenarios.run(main, autostart: false, () => {
+    if has_chart { _ = output("c create 3 3") }
+    (first, second) = sim.pause_at_file_operation(
+      operation,
+      5s,
+      () => run_command("c {held_up}"),
+      _ => {
+        creation = run_command("c create 3 3")
+        for command in writers + ["add 1,1", "show"] { _ = output("c {command}") }
+        creation
+      },
+    )
+
+    if operation == 40 { expect second is none }  // So no operation was left out.
+    creation = second else return
+    expect [first, creation].count(outcome => outcome.exit_code == 0) == Int(not has_chart)
+    expect creation.exit_code == 0 or creation == failure(1, `"c/manifest": it already exists`)
+    side = if first.exit_code == 0 { 4 } else { 3 }
+    expect output("c status") == "{side} by {side}, 2 shoals, settled\n"
+  })
+}
