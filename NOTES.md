@@ -18,6 +18,7 @@ None.
 12. After `compact`, the tiles take just the space that it printed: 32 KiB for each one that has a shoal, a distance or pending work.
 13. Every answer is the same after `compact` as before it, down to the shoal that it names and its last word. That holds for a query that's running, and if `compact` is killed or fails.
 14. No command harms a chart other than the one that it's working on.
+15. Writers take turns, and a refused command never makes another one fail.
 
 ## Other rules
 - The chart's border isn't a hazard. Only shallow cells count.
@@ -37,6 +38,7 @@ None.
 - A command stays with the folder that it opened, wherever that's moved, even while it waits its turn. If the folder is deleted, a writer stops with exit code 1.
 - Any second name for `tiles` stops every writer, even a `settle` that has nothing to do. A writer that's already running stops with exit code 1 at its next save, and so does one whose `tiles` has been moved out of the folder or replaced.
 - A chart's folder may be a symbolic link, but a `tiles` or `manifest` that is one gives exit code 1.
+- `create` takes its turn as a writer, but if the folder already has a chart, it's refused at once.
 - A chart that has lost one of its two files gives exit code 1, and `create` refuses its folder.
 - To a plan, a cell that's being cleared has no distance, just as `at` and `route` say, so it's open water. While work is pending, a planned route with no distance on it has `clearance unknown`.
 - A plan reads only the tiles that its search comes to, and never for an avoided cell, so `--avoid` can steer it around a damaged tile. If it does come to one, it stops there, and the lines of the earlier stages stand.

@@ -126,7 +126,7 @@ Also proved:
 - A cell reads back from its 8 bytes, and the header from its encoding.
 - The line for a spot or a route ends in `settled` or `unsettled` as its answer is, and has that answer's distance and shoal. With no distance, it says `none` if it's settled and `unknown` if not. Of a plan's line, only the last word is proved. The waypoints and numbers that it prints are only tested.
 - An edit is saved before it's reported. The waves are saved every `--save-every` steps, and before they're reported. A query, including a plan, never edits a tile or saves.
-- A command opens its chart's folder at most once, and reaches no file but through that, apart from those that `--from` names.
+- A command opens its chart's folder at most once, and reaches no file but through that, apart from those that `--from` names. It takes the folder's lock before it saves a file or opens one for writing. That it keeps the lock for long enough is only tested.
 - `compact` never runs an edit or the waves, and saves the header that it found. The tiles that it drops as empty were read as all zeros. It moves a tile by writing what it read, and saves the moves before it shortens the file. That it never overwrites or cuts off a tile that's in use is only tested.
 - A save syncs `tiles` after its last write there, and then writes and syncs a `manifest` that holds the header. A command that's handed that header starts with the same pending work. That a save writes every changed tile, and that the `manifest` reads back and leads to them, is only tested.
 

@@ -141,13 +141,22 @@ pub type Pager {
 pub fn create(path: Path, page_size: PageSize, root: [u8]) {
   io.make_folders(path)
   folder = io.Folder.open_to_edit(path)
-  if folder.exists("manifest") { fail folder.error("manifest", :exists) }
+
+  // The first look saves waiting for a writer, and the second finds a chart that was made
+  // meanwhile.
+  check_has_no_manifest(folder)
+  _turn = folder.lock()
+  check_has_no_manifest(folder)
   file = folder.open_to_write("tiles")
 
   // An empty one is what an interrupted `create` leaves.
   if file.size() > 0 { fail file.error(:exists) }
   manifest = Manifest { page_size, pages: Map(), root: copy root, synced_slots: 0 }
   folder.save_new("manifest", manifest.sealed())
+}
+
+fn check_has_no_manifest(folder: io.Folder) {
+  if folder.exists("manifest") { fail folder.error("manifest", :exists) }
 }
 
 pub fn Pager.open_to_read(path: Path, cache_pages: CachePages) -> Pager {

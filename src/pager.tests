@@ -176,6 +176,14 @@ test "create takes a folder that holds nothing of a chart, and leaves any other 
   }
 }
 
+test "create is refused at once, even while a writer has its turn" {
+  create_ones()
+  _writer = Pager.open_to_write("c", 1)
+  started = Clock.monotonic()
+  expect create("c", 8, []) fails io.Error { reason: :exists, .. }
+  expect Clock.monotonic() - started < 1s
+}
+
 test "a tiles file that was cut short anywhere stops a writer" {
   create_ones()
   size = Fs.files["c/tiles"].size
