@@ -45,3 +45,8 @@ expect_plan 4 'no route, settled' ocean 30000,30000 30010,30000 --avoid 30005,0:
 "$PROGRAM" ocean add 100,100:110,100 100,110:110,110 110,100:110,110 100,100:100,104 \
   100,106:100,110 --steps 100000 > out
 expect_plan 0 'length 55, clearance 1 at 100,105, shoal 100,10[46], unsettled' ocean 50,105 105,105
+
+# The way into a berth is as quick as the way out.
+"$PROGRAM" sea create 65536 65536
+expect_plan 0 'length 60002, clearance none, settled' sea 0,0 30000,30000 \
+  --avoid 29999,30000 --avoid 30000,29999
