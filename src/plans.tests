@@ -154,3 +154,53 @@ test "among scattered shoals, a plan is the best, and the same after another his
     }
   }
 }
+
+const gulf = Area { left: 0, top: 0, right: 2047, bottom: 2047 }
+
+// How many tiles the last stage came to, which is what its time and memory go by.
+fn tiles_read(waters: Waters) -> Int {
+  Area { ..gulf, right: 31, bottom: 31 }.spots().count(tile => {
+    waters.known_room(Spot { x: tile.x * 64, y: tile.y * 64 }) is not none
+  })
+}
+
+type Quarter = northwest | northeast | southwest | southeast
+
+test "however a berth is sheltered, a stage to it or from it keeps near the straight way" (
+  seed: u32,
+  quarter: Quarter,
+  has_shoals: Bool,
+  has_clearance: Bool,
+) {
+  set_time_limit(120s)
+  var rng = random.new(seed)
+  berth = Spot {
+    x: rng.below(100) + if quarter is :northwest | :southwest { 50 } else { 1900 },
+    y: rng.below(100) + if quarter is :northwest | :northeast { 50 } else { 1900 },
+  }
+
+  outside = Spot { x: gulf.right - berth.x, y: gulf.bottom - berth.y }
+
+  // Each wall runs from one corner of a square around the berth to another, or stops short.
+  radius = 1 + rng.below(20)
+  walls = [(1, 0), (-1, 0), (0, 1), (0, -1)].map(((across, down)) => {
+    middle = Spot { x: berth.x + across * radius, y: berth.y + down * radius }
+    [back, ahead] = [rng.below(2 * radius), rng.below(2 * radius)].map(n => min(n, radius))
+      else panic("there are two")
+    Area.between(
+      Spot { x: middle.x - down * back, y: middle.y - across * back },
+      Spot { x: middle.x + down * ahead, y: middle.y + across * ahead },
+    )
+  })
+
+  chart.create("c", Tiling { width: gulf.width(), height: gulf.height() })
+  var sea = Chart.of(Pager.open_to_write("c", 16))
+  if has_shoals { _ = sea.apply(:add, walls) }
+
+  // The straight way crosses some 60 of the 1,024 tiles.
+  var waters = Waters.of(sea, if has_shoals { [] } else { walls })
+  for (from, to) in [(outside, berth), (berth, outside)] {
+    _ = plan(edit waters, from, to, if has_clearance { 1 } else { none })
+    expect tiles_read(waters) <= 256
+  }
+}
