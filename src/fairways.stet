@@ -61,6 +61,17 @@ pub proof fn a_route_has_its_ends(way: Fairway, from: Spot, to: Spot) {
   claim if not (way.has(from) and way.has(to)) { way.has_no_route(from, to) }
 }
 
+pub proof fn a_route_runs_both_ways(way: Fairway, from: Spot, to: Spot, waypoints: [Spot]) {
+  require way.has_route(from, to, waypoints), way.has(to)
+  claim way.has_route(to, from, waypoints.reversed())
+
+  prove every a: Spot, b: Spot, cell: Spot {
+    legs.touches(a, b, cell) == legs.touches(b, a, cell)
+  } by {
+    legs.a_leg_runs_both_ways(a, b, cell)
+  }
+}
+
 // The route stays on the chart, and touches no shoal and no avoided cell.
 pub spec fn is_safe(whole: Patch, avoided: [Area], waypoints: [Spot]) -> Bool {
   every cell: Spot {

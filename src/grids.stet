@@ -3,7 +3,7 @@
 import ./geometry { Area, Spot }
 
 // A block is as large as a tile, so that filling one reads no other tile.
-const block_side = 64
+pub const block_side = 64
 
 pub type Grid<T> { blocks: Map<Int, List<T>> = Map() }
   claim every _, block in @blocks { block.size == block_side * block_side }
@@ -13,6 +13,8 @@ pub fn Grid.new<T: Plain>() -> Grid<T> {
 
   Grid {}
 }
+
+pub fn Grid.block_count<T>(self) -> Size { @blocks.size }
 
 fn block_at(spot: Spot) -> Int {
   spot.y / block_side * (geometry.max_side / block_side) + spot.x / block_side

@@ -111,7 +111,12 @@ fn shortest(edit waters: Waters, from: Spot, to: Spot, kept: Room) -> Waypoints?
 
   // What no walk can beat, no route can.
   proof walks.routes_are_no_better(way, from, to, track.length)
-  waypoints = straighten(edit waters, track.turns, kept)
+  var waypoints = straighten(edit waters, track.turns, kept)
+  if track.turns[0] != from {
+    proof if waters.sea.is_faithful() { fairways.a_route_runs_both_ways(way, to, from, waypoints) }
+    waypoints = waypoints.reversed()
+  }
+
   if routes.length(waypoints) != track.length { panic("the legs are as short as the track") }
   waypoints
 }

@@ -2,6 +2,7 @@ import random
 import system { FakeDisk }
 import ./chart { Chart }
 import ./geometry { Area }
+import ./mazes { Maze }
 import ./model { expect_steerable, flood, fresh_distance, is_leg_open, length_of, shortest_length }
 import ./pager { Pager }
 import ./routes
@@ -100,6 +101,20 @@ test "at any point of a history, a plan is the best of all routes by what the ce
         is_leg_open(deep, waypoints[leg - 1], waypoints[leg])
       }
     }
+  }
+}
+
+test "in a maze, a route runs from the first stop, whichever end it was found from" (
+  maze: Maze,
+  pick: u8,
+) {
+  var (waters, open) = maze.build()
+  from = maze.spot(pick)
+  for to, fewest_steps in flood(open, from) {
+    :route(waypoints, _) = plan(edit waters, from, to, none) else panic("the flood got there")
+    expect waypoints.first() == from and waypoints.last() == to
+    expect length_of(waypoints) == fewest_steps
+    expect_steerable(open, waypoints)
   }
 }
 

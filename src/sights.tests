@@ -48,8 +48,9 @@ test "a straightened track is as short, and has no waypoint to skip" (maze: Maze
   var (waters, open) = maze.build()
   start = maze.spot(pick)
   for goal, fewest_steps in flood(open, start) {
-    waypoints = straighten(edit waters, shortest_track(edit waters, start, goal, 1).turns, 1)
-    expect waypoints.first() == start and waypoints.last() == goal
+    turns = shortest_track(edit waters, start, goal, 1).turns
+    waypoints = straighten(edit waters, turns, 1)
+    expect waypoints.first() == turns.first() and waypoints.last() == turns.last()
     expect length_of(waypoints) == fewest_steps
     expect_steerable(open, waypoints)
   }

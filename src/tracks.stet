@@ -3,9 +3,13 @@
 // A step either leads nearer to the goal, or is a detour that makes the way two steps longer. The
 // search goes in rounds, and each reaches the cells that need one more detour than the last round's
 // did. This is Hadlock's form of A*.
+//
+// A detour near the goal is costly, since every cell that needs none is reached first, while one
+// near the start costs little. So a search starts from each end, and the first to arrive is used.
 import ./fairways { Fairway }
 import ./geometry { Heading, Spot }
 import ./grids { Grid }
+import ./races
 import ./soundness { steps }
 import ./walks { Count, needs, reaches }
 import ./waters { Room, Waters }
@@ -14,61 +18,92 @@ type Search {
   start: Spot,
   goal: Spot,
   kept: Room,
+  // How long a way is if it has as many detours as this round's cells.
+  length: Int,
   // The heading on which each cell was first entered.
   entries: Grid<Heading?>,
   // Cells of this round whose steps toward the goal have yet to be tried.
   waiting: List<Spot>,
+  // The round's other cells. They may be most of the chart, and take a quarter of a Spot's memory.
+  round: List<(u16, u16)> = [],
+  steps_taken: Size = 0,
 }
 
 // `turns` has the track's ends, and the cells between them where it turns.
 pub data Track { turns: List<Spot>, length: Int }
 
-// The ends have to be joined.
-pub fn shortest_track(edit waters: Waters, start: Spot, goal: Spot, kept: Room) -> Track {
+// The ends have to be joined. The track may run from either of them.
+pub fn shortest_track(edit waters: Waters, from: Spot, to: Spot, kept: Room) -> Track {
   spec way = (old waters).fairway(kept)
   claim if succeeds { waters.is_same_as(old waters) }
   claim if succeeds {
-    result.turns.first() == start and result.turns.last() == goal
+    (result.turns.first() == from and result.turns.last() == to)
+      or (result.turns.first() == to and result.turns.last() == from)
   }
 
-  claim if succeeds and waters.sea.is_faithful() { needs(way, start, goal, result.length) }
+  claim if succeeds and waters.sea.is_faithful() { needs(way, from, to, result.length) }
 
-  var search = Search { start, goal, kept, entries: Grid.new(), waiting: [start] }
-  var length = start.steps_to(goal)
-  proof no_walk_beats_a_leg(way, start, goal)
+  var forward = Search.new(from, to, kept), backward = Search.new(to, from, kept)
+  proof no_walk_beats_a_leg(way, from, to)
+  proof no_walk_beats_a_leg(way, to, from)
   loop {
     invariant waters.is_same_as(old waters)
-    invariant search.start == start and search.goal == goal and search.kept == kept
-    invariant if waters.sea.is_faithful() { search.is_under_way(way, length, []) }
+    invariant forward.start == from and forward.goal == to and forward.kept == kept
+    invariant backward.start == to and backward.goal == from and backward.kept == kept
+    invariant if waters.sea.is_faithful() { forward.is_sound(way) and backward.is_sound(way) }
 
-    // One round may reach most of the chart, and these take a quarter of a Spot's memory.
-    var round = List<(u16, u16)>()
-    while search.waiting.pop() is some(spot) {
-      invariant waters.is_same_as(old waters)
-      invariant search.start == start and search.goal == goal and search.kept == kept
-      invariant if waters.sea.is_faithful() { search.is_under_way(way, length, round) }
-      invariant every other: Spot {
-        if waters.sea.is_faithful() and is_in(round, other) {
-          is_beyond(way, start, goal, other, length)
-        }
-      }
-
-      if spot == goal { return Track { turns: search.trace(), length } }
-      round.push((u16(spot.x), u16(spot.y)))
-      search.go_on(edit waters, spot, is_detour: false)
+    if races.is_backward_turn(forward.effort(), backward.effort(), from.steps_to(to)) {
+      track = backward.advance(edit waters) else continue
+      proof if waters.sea.is_faithful() { walks.needed_both_ways(way, to, from, track.length) }
+      return track
     }
 
-    if round.is_empty() { panic("the ends are joined") }
-    proof if waters.sea.is_faithful() { the_rest_needs_a_detour(search, way, length, round) }
-    length += 2
-    for done, (x, y) in round {
-      invariant waters.is_same_as(old waters)
-      invariant search.start == start and search.goal == goal and search.kept == kept
-      invariant if waters.sea.is_faithful() { search.is_under_way(way, length, round[done..]) }
-
-      search.go_on(edit waters, Spot { x, y }, is_detour: true)
-    }
+    return forward.advance(edit waters) else continue
   }
+}
+
+fn Search.new(start: Spot, goal: Spot, kept: Room) -> Search {
+  Search { start, goal, kept, length: start.steps_to(goal), entries: Grid.new(), waiting: [start] }
+}
+
+fn Search.effort(self) -> Int { races.effort(@steps_taken, @entries.block_count()) }
+
+// Goes on from one cell, or begins the next round. Returns the track once it has come to the goal.
+fn Search.advance(edit self, edit waters: Waters) -> Track? {
+  spec way = (old waters).fairway(old @kept)
+  claim if succeeds { waters.is_same_as(old waters) and @has_same_aim_as(old self) }
+  claim if succeeds and result is some(track) {
+    track.turns.first() == @start and track.turns.last() == @goal
+  }
+
+  claim if succeeds and waters.sea.is_faithful() and (old self).is_sound(way) {
+    if result is some(track) { needs(way, @start, @goal, track.length) } else { @is_sound(way) }
+  }
+
+  if @waiting.pop() is some(spot) {
+    if spot == @goal { return Track { turns: @trace(), length: @length } }
+    @round.push((u16(spot.x), u16(spot.y)))
+    @go_on(edit waters, spot, is_detour: false)
+    return none
+  }
+
+  if @round.is_empty() { panic("the ends are joined") }
+  proof if waters.sea.is_faithful() and (old self).is_sound(way) {
+    the_rest_needs_a_detour(self, way, @length, @round)
+  }
+
+  @length += 2
+  round = replace(edit @round, [])
+  for done, (x, y) in round {
+    invariant waters.is_same_as(old waters) and @has_same_aim_as(old self) and @round.is_empty()
+    invariant if waters.sea.is_faithful() and (old self).is_sound(way) {
+      @is_under_way(way, @length, round[done..])
+    }
+
+    @go_on(edit waters, Spot { x, y }, is_detour: true)
+  }
+
+  none
 }
 
 fn Search.has_reached(self, spot: Spot) -> Bool {
@@ -80,6 +115,8 @@ fn Search.go_on(edit self, edit waters: Waters, from: Spot, is_detour: Bool) {
   spec way = (old waters).fairway(old @kept)
   claim if succeeds { waters.is_same_as(old waters) and @is_later_than(old self) }
   claim if succeeds and waters.sea.is_faithful() { @has_gone_on(way, from, is_detour) }
+
+  @steps_taken += 1
 
   // The last to be entered is tried first, so in open water the search runs straight on.
   best = from.heading_to(@goal)
@@ -121,11 +158,15 @@ fn Search.trace(self) -> List<Spot> {
   turns
 }
 
+spec fn Search.has_same_aim_as(self, before: Search) -> Bool {
+  @start == before.start and @goal == before.goal and @kept == before.kept
+}
+
 // It has only reached more cells, and each of those is waiting.
 spec fn Search.is_later_than(self, before: Search) -> Bool {
-  @start == before.start
-    and @goal == before.goal
-    and @kept == before.kept
+  @has_same_aim_as(before)
+    and @length == before.length
+    and @round == before.round
     and (every spot: Spot {
       if before.has_reached(spot) { @has_reached(spot) }
     })
@@ -163,6 +204,13 @@ spec fn Search.is_under_way(self, way: Fairway, length: Int, round: [(u16, u16)]
         @waiting.has(spot) or (is_in(round, spot) and @is_detour(spot, next))
       }
     }
+}
+
+// What holds between one call of `advance` and the next.
+spec fn Search.is_sound(self, way: Fairway) -> Bool {
+  @is_under_way(way, @length, @round) and every spot: Spot {
+    if is_in(@round, spot) { is_beyond(way, @start, @goal, spot, @length) }
+  }
 }
 
 proof fn no_walk_beats_a_leg(way: Fairway, start: Spot, goal: Spot) {

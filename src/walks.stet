@@ -91,6 +91,18 @@ pub proof fn joined_both_ways(way: Fairway, a: Spot, b: Spot) {
   joined_through(way, b, b, a)
 }
 
+pub proof fn needed_both_ways(way: Fairway, a: Spot, b: Spot, least: Int) {
+  require needs(way, a, b, least)
+  claim needs(way, b, a, least)
+
+  prove every count: Count {
+    if reaches(way, b, a, count.value) { count.value >= least }
+  } by {
+    walks_meet(way, a, b, a, 0, count.value)
+    a_walk_counts(way, a, b, count, least)
+  }
+}
+
 proof fn one_more_step(way: Fairway, from: Spot, spot: Spot, next: Spot) {
   require joins(way, from, spot), steps(spot, next) == 1, way.has(next)
   claim joins(way, from, next)

@@ -50,3 +50,11 @@ expect_plan 0 'length 55, clearance 1 at 100,105, shoal 100,10[46], unsettled' o
 "$PROGRAM" sea create 65536 65536
 expect_plan 0 'length 60002, clearance none, settled' sea 0,0 30000,30000 \
   --avoid 29999,30000 --avoid 30000,29999
+
+# Only a canal along two sides leads to this berth, though open water comes right up to it.
+"$PROGRAM" canal create 15002 15001
+banks='--avoid 1,1:15000,1 --avoid 15000,1:15000,14999 --avoid 14999,15000'
+expect_plan 0 'length 30002, clearance none, settled' canal 15000,15000 0,0 $banks
+[ "$(cut -d : -f 1 plan)" = '15000,15000 15001,15000 15001,0 0,0' ]
+expect_plan 0 'length 30002, clearance none, settled' canal 0,0 15000,15000 $banks
+[ "$(cut -d : -f 1 plan)" = '0,0 15001,0 15001,15000 15000,15000' ]
