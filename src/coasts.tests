@@ -1,6 +1,6 @@
 import system { FakeDisk }
 import ./geometry { Area }
-import ./mazes { Maze }
+import ./mazes { Maze, tiles_read }
 import ./model { flood }
 import ./tiling { Tiling }
 import ./voyages { reopen }
@@ -27,4 +27,24 @@ test "a closed berth is found at once from either end, in a corner of the larges
   var waters = Waters.of(reopen(), walls.map(wall => Area.between(wall, wall)))
   expect not are_joined(edit waters, berth, outside, 1)
   expect not are_joined(edit waters, outside, berth, 1)
+}
+
+test "a long coast that's in the way from only one end isn't followed far" {
+  set_time_limit(120s)
+  (is_mirrored, is_turned, is_swapped) = (each(false, true), each(false, true), each(false, true))
+  chart.create("c", Tiling { width: 8192, height: 8192 })
+
+  // A row of piers, which the straight way from the second stop passes to the south of.
+  var corners: List<(Int, Int)> = [(0, 2000), (8000, 6000), (6000, 0), (6000, 5900)]
+  for y in 0..5900 by 64 { corners.extend([(4000, y + 1), (6000, y + 1)]) }
+  spots = corners.map(((x, y)) => {
+    across = if is_mirrored { 8191 - x } else { x }
+    if is_turned { Spot { x: y, y: across } } else { Spot { x: across, y } }
+  })
+
+  var waters = Waters.of(reopen(), spots[2..].chunks(2).map(ends => Area.between(ends[0], ends[1])))
+  expect are_joined(edit waters, spots[Int(is_swapped)], spots[Int(not is_swapped)], 1)
+
+  // The straight way crosses 188 tiles.
+  expect tiles_read(waters) <= 4 * 188
 }

@@ -38,3 +38,11 @@ pub fn Maze.spot(self, pick: u8) -> Spot {
   spots = @area().spots()
   spots[Int(pick) % spots.size]
 }
+
+// How many tiles the searches have come to, which is what their time and memory go by.
+pub fn tiles_read(waters: Waters) -> Int {
+  Area { right, bottom, .. } = waters.sea.header.tiling.bounds()
+  Area { left: 0, top: 0, right: right / 64, bottom: bottom / 64 }.spots().count(tile => {
+    waters.known_room(Spot { x: tile.x * 64, y: tile.y * 64 }) is not none
+  })
+}

@@ -2,7 +2,7 @@ import random
 import system { FakeDisk }
 import ./chart { Chart }
 import ./geometry { Area }
-import ./mazes { Maze }
+import ./mazes { Maze, tiles_read }
 import ./model { expect_steerable, flood, fresh_distance, is_leg_open, length_of, shortest_length }
 import ./pager { Pager }
 import ./routes
@@ -171,13 +171,6 @@ test "among scattered shoals, a plan is the best, and the same after another his
 }
 
 const gulf = Area { left: 0, top: 0, right: 2047, bottom: 2047 }
-
-// How many tiles the last stage came to, which is what its time and memory go by.
-fn tiles_read(waters: Waters) -> Int {
-  Area { ..gulf, right: 31, bottom: 31 }.spots().count(tile => {
-    waters.known_room(Spot { x: tile.x * 64, y: tile.y * 64 }) is not none
-  })
-}
 
 type Quarter = northwest | northeast | southwest | southeast
 
