@@ -3,9 +3,12 @@
 // The two ends step toward each other. When both are blocked, they follow the coasts of what's in
 // the way until one gets nearer. A coast that leads all the way around without getting nearer
 // parts them. So this takes as long as the coasts are, however much water lies between them.
+//
+// Which coasts they meet depends on which end goes first, so a long search tries both.
 import ./fairways { Fairway }
 import ./geometry { Heading, Spot }
 import ./parting { first_corner, is_coast, is_shore, last_corner }
+import ./races { Effort, is_backward_turn }
 import ./soundness { steps }
 import ./walks { joins }
 import ./waters { Room, Waters }
@@ -21,81 +24,104 @@ pub fn are_joined(edit waters: Waters, from: Spot, to: Spot, kept: Room) -> Bool
   proof if joins(way, from, to) { walks.joined_both_ways(way, from, to) }
   if waters.room_at(from) < kept or waters.room_at(to) < kept { return false }
 
-  var a = from, b = to
-  while a != b {
-    invariant if waters.sea.is_faithful() { joins(way, from, a) and joins(way, to, b) }
-
-    proof if waters.sea.is_faithful() { the_ends_stand_in(way, from, to, a, b) }
-    if waters.step(a, a.heading_to(b), kept) is some(next) {
-      a = next
-    } else if waters.step(b, b.heading_to(a), kept) is some(next) {
-      b = next
-    } else {
-      (a, b) = go_around(edit waters, a, b, kept) else return false
-    }
-  }
-
-  true
-}
-
-proof fn the_ends_stand_in(way: Fairway, from: Spot, to: Spot, a: Spot, b: Spot) {
-  require joins(way, from, a), joins(way, to, b)
-  claim way.has(a) and way.has(b) and (joins(way, a, b) or not joins(way, from, to))
-  claim every next: Spot {
-    if joins(way, a, next) or (steps(a, next) == 1 and way.has(next)) { joins(way, from, next) }
-  } by {
-    walks.going_on(way, from, a, next)
-  }
-
-  claim every next: Spot {
-    if joins(way, b, next) or (steps(b, next) == 1 and way.has(next)) { joins(way, to, next) }
-  }
-
-  walks.joined_both_ways(way, from, a)
-}
-
-// Returns two spots that are nearer to each other, each joined to one of these, or none if these
-// are parted. Any of the four ways along the coasts may be far shorter than the others, as when one
-// end is in a small berth, so they take turns.
-fn go_around(edit waters: Waters, a: Spot, b: Spot, kept: Room) -> (Spot, Spot)? {
-  spec way = (old waters).fairway(kept)
-  spec are_blocked = a != b
-    and is_shore(way, Shore { spot: a, side: a.heading_to(b) })
-    and is_shore(way, Shore { spot: b, side: b.heading_to(a) })
-  claim if succeeds { waters.is_same_as(old waters) }
-  claim if succeeds and waters.sea.is_faithful() and are_blocked {
-    if result is some((near_a, near_b)) {
-      joins(way, a, near_a) and joins(way, b, near_b)
-    } else {
-      not joins(way, a, b)
-    }
-  }
-
-  proof if are_blocked { walks.a_spot_joins_itself(way, a) }
-
-  var from_a = Lookout.new(a, b), from_b = Lookout.new(b, a)
+  var forward = Meeting { a: from, b: to }, backward = Meeting { a: to, b: from }
+  proof if joins(way, to, from) { walks.joined_both_ways(way, to, from) }
   loop {
-    invariant from_a.start.spot == a
-      and from_a.target == b
-      and from_b.start.spot == b
-      and from_b.target == a
-    invariant if waters.sea.is_faithful() and are_blocked {
-      from_a.is_on_coast(way) and from_b.is_on_coast(way)
+    invariant waters.is_same_as(old waters)
+    invariant if waters.sea.is_faithful() {
+      forward.decides(way, joins(way, from, to)) and backward.decides(way, joins(way, from, to))
     }
 
-    match from_a.go_on(edit waters, kept) {
-      :nearer(spot) => return (spot, b)
-      :parted => return none
-      :unknown => {}
-    }
-
-    proof if joins(way, a, b) { walks.joined_both_ways(way, a, b) }
-    match from_b.go_on(edit waters, kept) {
-      :nearer(spot) => return (a, spot)
-      :parted => return none
-      :unknown => {}
-    }
+    is_backward = is_backward_turn(forward.effort, backward.effort, from.steps_to(to))
+    edit meeting = if is_backward { backward } else { forward }
+    blocks = waters.block_count()
+    if meeting.advance(edit waters, kept) is some(answer) { return answer }
+    meeting.effort.steps += 1
+    meeting.effort.blocks += waters.block_count() - blocks
   }
+}
+
+// Two spots on their way to each other, each of which is joined to one of the ends.
+type Meeting {
+  a: Spot,
+  b: Spot,
+  // One from each spot, while both are blocked.
+  lookouts: (Lookout, Lookout)? = none,
+  effort: Effort = Effort {},
+}
+
+// The ends are joined just if these two spots are.
+spec fn Meeting.decides(self, way: Fairway, are_ends_joined: Bool) -> Bool {
+  way.has(@a)
+    and way.has(@b)
+    and joins(way, @a, @b) == are_ends_joined
+    and if @lookouts is some((from_a, from_b)) {
+      from_a.looks(way, @a, @b) and from_b.looks(way, @b, @a)
+    } else {
+      true
+    }
+}
+
+// Takes one step. Returns whether the two are joined, once that's known.
+fn Meeting.advance(edit self, edit waters: Waters, kept: Room) -> Bool? {
+  spec way = (old waters).fairway(kept)
+  spec truth = joins(way, old @a, old @b)
+  claim if succeeds { waters.is_same_as(old waters) }
+  claim if succeeds and waters.sea.is_faithful() and (old self).decides(way, truth) {
+    if result is some(answer) { answer == truth } else { @decides(way, truth) }
+  }
+
+  proof if way.has(@a) and way.has(@b) { an_end_may_move(way, @a, @b) }
+  if @a == @b { return true }
+
+  // Any of the four ways along the coasts may be far shorter than the others, as when one end is in
+  // a small berth, so they take turns.
+  if edit @lookouts is some((from_a, from_b)) {
+    match from_a.go_on(edit waters, kept) {
+      :nearer(spot) => (@a, @lookouts) = (spot, none)
+      :parted => return false
+      :unknown => match from_b.go_on(edit waters, kept) {
+        :nearer(spot) => (@b, @lookouts) = (spot, none)
+        :parted => return false
+        :unknown => {}
+      }
+    }
+  } else if waters.step(@a, @a.heading_to(@b), kept) is some(next) {
+    @a = next
+  } else if waters.step(@b, @b.heading_to(@a), kept) is some(next) {
+    @b = next
+  } else {
+    @lookouts = (Lookout.new(@a, @b), Lookout.new(@b, @a))
+  }
+
+  none
+}
+
+// Moving either spot to one that it's joined to doesn't change whether the two are joined.
+proof fn an_end_may_move(way: Fairway, a: Spot, b: Spot) {
+  require way.has(a), way.has(b)
+  claim joins(way, a, a) and joins(way, b, b) and joins(way, a, b) == joins(way, b, a)
+  claim every next: Spot {
+    if joins(way, a, next) or (steps(a, next) == 1 and way.has(next)) {
+      way.has(next) and joins(way, next, b) == joins(way, a, b)
+    }
+  } by {
+    walks.going_on(way, a, a, next)
+    walks.joined_to_the_same(way, a, next, b)
+  }
+
+  claim every next: Spot {
+    if joins(way, b, next) or (steps(b, next) == 1 and way.has(next)) {
+      way.has(next) and joins(way, a, next) == joins(way, a, b)
+    }
+  } by {
+    walks.going_on(way, b, b, next)
+    walks.joined_to_the_same(way, b, next, a)
+  }
+
+  walks.a_spot_joins_itself(way, a)
+  walks.a_spot_joins_itself(way, b)
+  walks.joined_to_the_same(way, a, a, b)
 }
 
 // Follows a coast both ways from a spot that's blocked on its way to `target`.
@@ -113,6 +139,10 @@ type Finding = nearer(Spot) | parted | unknown
 fn Lookout.new(from: Spot, target: Spot) -> Lookout {
   start = Shore { spot: from, side: from.heading_to(target) }
   Lookout { start, target, clockwise: start, counterclockwise: start, passed: proof_only([start]) }
+}
+
+spec fn Lookout.looks(self, way: Fairway, from: Spot, target: Spot) -> Bool {
+  @start.spot == from and @target == target and @is_on_coast(way)
 }
 
 spec fn Lookout.is_on_coast(self, way: Fairway) -> Bool {

@@ -3,13 +3,22 @@
 import ./grids { block_side }
 
 // Coming to a new block takes about as long as this many steps of a search.
-const block_effort = 1024
+const steps_per_block = 1024
 
-// This doesn't go by the clock or the cache, so that a plan's waypoints don't depend on them.
-pub fn effort(steps: Size, blocks: Size) -> Int { steps + blocks * block_effort }
+// What a search has done so far. This doesn't go by the clock or the cache, so that a plan's
+// waypoints don't depend on them.
+pub data Effort { steps: Size = 0, blocks: Size = 0 }
+
+fn Effort.total(self) -> Int { @steps + @blocks * steps_per_block }
 
 // Most stages take less than twice the effort of a straight run, and so need only one search. The
 // rest take up to 1.7 times the effort of the forward one, or 2.5 times that of the backward one.
-pub fn is_backward_turn(forward: Int, backward: Int, steps_apart: Size) -> Bool {
-  forward > 2 * effort(steps_apart, steps_apart / block_side + 1) and 2 * forward > 3 * backward
+pub fn is_backward_turn(forward: Effort, backward: Effort, steps_apart: Size) -> Bool {
+  // A run has no new blocks if an earlier search has read them all.
+  straight = Effort {
+    steps: steps_apart,
+    blocks: min(steps_apart / block_side + 1, forward.blocks),
+  }
+
+  forward.total() > 2 * straight.total() and 2 * forward.total() > 3 * backward.total()
 }

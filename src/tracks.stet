@@ -9,7 +9,7 @@
 import ./fairways { Fairway }
 import ./geometry { Heading, Spot }
 import ./grids { Grid }
-import ./races
+import ./races { Effort, is_backward_turn }
 import ./soundness { steps }
 import ./walks { Count, needs, reaches }
 import ./waters { Room, Waters }
@@ -52,7 +52,7 @@ pub fn shortest_track(edit waters: Waters, from: Spot, to: Spot, kept: Room) -> 
     invariant backward.start == to and backward.goal == from and backward.kept == kept
     invariant if waters.sea.is_faithful() { forward.is_sound(way) and backward.is_sound(way) }
 
-    if races.is_backward_turn(forward.effort(), backward.effort(), from.steps_to(to)) {
+    if is_backward_turn(forward.effort(), backward.effort(), from.steps_to(to)) {
       track = backward.advance(edit waters) else continue
       proof if waters.sea.is_faithful() { walks.needed_both_ways(way, to, from, track.length) }
       return track
@@ -66,7 +66,9 @@ fn Search.new(start: Spot, goal: Spot, kept: Room) -> Search {
   Search { start, goal, kept, length: start.steps_to(goal), entries: Grid.new(), waiting: [start] }
 }
 
-fn Search.effort(self) -> Int { races.effort(@steps_taken, @entries.block_count()) }
+fn Search.effort(self) -> Effort {
+  Effort { steps: @steps_taken, blocks: @entries.block_count() }
+}
 
 // Goes on from one cell, or begins the next round. Returns the track once it has come to the goal.
 fn Search.advance(edit self, edit waters: Waters) -> Track? {
