@@ -3,7 +3,7 @@
 import ./grids { block_side }
 
 // Coming to a new block takes about as long as this many steps of a search.
-const steps_per_block = 1024
+const steps_per_block = 2048
 
 // What a search has done so far. This doesn't go by the clock or the cache, so that a plan's
 // waypoints don't depend on them.

@@ -66,9 +66,7 @@ fn Search.new(start: Spot, goal: Spot, kept: Room) -> Search {
   Search { start, goal, kept, length: start.steps_to(goal), entries: Grid.new(), waiting: [start] }
 }
 
-fn Search.effort(self) -> Effort {
-  Effort { steps: @steps_taken, blocks: @entries.block_count() }
-}
+fn Search.effort(self) -> Effort { Effort { steps: @steps_taken, blocks: @entries.block_count } }
 
 // Goes on from one cell, or begins the next round. Returns the track once it has come to the goal.
 fn Search.advance(edit self, edit waters: Waters) -> Track? {

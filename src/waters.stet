@@ -63,7 +63,7 @@ pub fn Waters.clearance(edit self, waypoints: Waypoints) -> Clearance {
 pub fn Waters.forget_rooms(edit self) { @rooms = Grid.new() }
 
 // How many blocks have been read for this stage.
-pub fn Waters.block_count(self) -> Size { @rooms.block_count() }
+pub fn Waters.block_count(self) -> Size { @rooms.block_count }
 
 // This is none until `room_at` has needed the spot's tile.
 pub fn Waters.known_room(self, spot: Spot) -> Room? { Int(try @rooms.at(spot)) }
