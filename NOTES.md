@@ -41,5 +41,5 @@ None.
 - `create` takes its turn as a writer, but if the folder already has a chart, it's refused at once.
 - A chart that has lost one of its two files gives exit code 1, and `create` refuses its folder.
 - To a plan, a cell that's being cleared has no distance, just as `at` and `route` say, so it's open water. While work is pending, a planned route with no distance on it has `clearance unknown`.
-- A plan reads only the tiles that its search comes to, and never for an avoided cell, so `--avoid` can steer it around a damaged tile. If it does come to one, it stops there, and the lines of the earlier stages stand.
+- A plan reads only the tiles that its search comes to, from either stop, and never for an avoided cell, so `--avoid` can steer it around a damaged tile. If it does come to one, it stops there, and the lines of the earlier stages stand.
 - `--clearance` is read as a 64-bit integer, like the other options.

@@ -84,16 +84,25 @@ Each stage is planned by itself, and gets a line. It takes the widest route, cou
 
 A plan goes by what the cells hold so far, and a cell with no distance counts as open water. While any work is pending, every line is unsettled. A search that comes to a damaged tile stops there.
 
-**Time and memory.** A long search takes 0.1 to 0.7 s and 10 to 30 MB for each million cells that it covers, and at least 16 KB for each tile that it touches, on top of the `--cache`. That memory is reused for the next stage. At worst it covers every cell that's no farther from the stops than the route is long, so a long way around on the largest charts may not fit in memory. In one run each:
+**Time and memory.** A stage is searched from both stops, so it costs about the same into a berth as out of it. Two kinds of stage are still costly:
+- **Between two distant berths,** if each opens away from the other. The search covers the whole rectangle between them, however small the berths are. Add a stop in open water just outside either one.
+- **Around something large, or something that's far from both stops,** if a route has to double back to clear it. The search covers every cell that's no farther from the stops than the route is long. Add a stop at the place where you'd round it.
+
+Without `--clearance`, any gap that's tighter than the widest route counts as closed, so shoals can shelter a stop that doesn't look like a berth. A small `--clearance` opens those gaps. Each stage is the best by itself, so an added stop may make the trip longer or tighter.
+
+A long search takes 0.1 to 0.3 s and 10 to 30 MB for each million cells that it covers, and at least 16 KB for each tile that it touches, on top of the `--cache`. That memory is reused for the next stage, but a costly stage on the largest charts may not fit in memory. In one run each:
 
 | Chart | Stage | Time | Memory |
 |-|-|-|-|
 | 65,536 by 65,536 | 20 steps of open water | 0.01 s | Under 15 MB |
 | 65,536 by 65,536 | Straight from corner to corner | 0.1 s | 150 MB |
-| 8,192 by 8,192 | Corner to corner, among 20,000 shoals | 1.4 s | 260 MB |
-| 4,096 by 4,096 | A channel that winds through every other row | 3 s | 230 MB |
-| 4,096 by 4,096 | A channel with 2.9 million bends | 6 s | 380 MB |
-| 65,536 by 65,536 | Around a wall, after searching 260 million cells | 25 s | 2.6 GB |
+| 65,536 by 65,536 | Into a berth that's 60,000 steps away | 0.2 s | 115 MB |
+| 8,192 by 8,192 | Corner to corner, among 20,000 shoals | 0.1 s | 70 MB |
+| 4,096 by 4,096 | A channel that winds through every other row | 2.3 s | 250 MB |
+| 65,536 by 65,536 | Between two berths that are 20,000 steps apart on a diagonal | 17 s | 1.5 GB |
+| | The same, with a stop just outside one | 0.04 s | 40 MB |
+| 65,536 by 65,536 | Around a wall of 32,000 cells | 30 s | 2.6 GB |
+| | The same, with a stop at the wall's end | 0.03 s | 15 MB |
 
 ## How it works
 
@@ -101,7 +110,7 @@ A plan goes by what the cells hold so far, and a cell with no distance counts as
 - **Tiles** (src/chart.stet) are 64 by 64 cells, at 8 bytes a cell. The waves run a tile at a time, with all clearing before any spreading.
 - **Files** (src/pager.stet). A changed tile goes to an unused slot in `tiles`, and a save then replaces `manifest`, which has each tile's slot and checksum. A writer first cuts off any slots that were added after the last save, since a failed sync may have spoiled them. `compact` drops the empty tiles, moves the last ones into the gaps and shortens the file. Each stage is saved before the next begins.
 - **Answers** (src/soundings.stet). One is unsettled if some edge cell's distance, plus the steps from there, is small enough to change it.
-- **Plans** (src/plans.stet). Following the coasts of what's in the way shows whether a clearance can be kept (src/coasts.stet), and halving finds the widest that can. A* then finds a shortest track of cells (src/tracks.stet), which is straightened into legs (src/sights.stet).
+- **Plans** (src/plans.stet). Following the coasts of what's in the way shows whether a clearance can be kept (src/coasts.stet), and halving finds the widest that can. A* then finds a shortest track of cells (src/tracks.stet), which is straightened into legs (src/sights.stet). If following the coasts or A* takes long, it's also tried from the other stop, and the first to finish is used (src/races.stet).
 
 In one run on a chart of 8,192 by 8,192, loading 20,000 shoals took 9 s and 140 MB of memory. Dredging one of them then took under 10 ms.
 
@@ -132,7 +141,7 @@ Also proved:
 
 Only tested:
 - That the waves move on and finish, and that one shoal's wave visits no more cells than it has to. Waves that run together may step a cell more than once. Generated histories are compared with a fresh calculation, on tiles of 1 to 5 cells and across the seams of 64-cell ones.
-- That a plan's search ends and passes its checks, that none of its waypoints can be skipped, that they don't depend on a settled chart's history or the cache, and that "widest has" names the very spot that a plan without `--clearance` would. Generated plans are compared with a search of every possible leg, and test/plans.sh plans at full size. A plan's exit code is tested by examples.
+- That a plan's search ends and passes its checks, that none of its waypoints can be skipped, that they don't depend on a settled chart's history or the cache, and that "widest has" names the very spot that a plan without `--clearance` would. Generated plans are compared with a search of every possible leg, and test/plans.sh plans at full size. Other tests count the tiles that are read on the way to and from a berth. A plan's exit code is tested by examples.
 - The order of the cells along a leg, which decides which of several equally tight ones is named.
 - Reading the command line and `--from` files, handing each answer to its line, the drawing that `show` makes with its `?` marks, and the counts of shoals and of pending cells.
 - That `compact` leaves just the tiles that are in use, in the space that it printed, and that every answer is the same afterward, even for a query that was running. test/compacts.sh also tries that at full size, with kills.

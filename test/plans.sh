@@ -58,3 +58,8 @@ expect_plan 0 'length 30002, clearance none, settled' canal 15000,15000 0,0 $ban
 [ "$(cut -d : -f 1 plan)" = '15000,15000 15001,15000 15001,0 0,0' ]
 expect_plan 0 'length 30002, clearance none, settled' canal 0,0 15000,15000 $banks
 [ "$(cut -d : -f 1 plan)" = '0,0 15001,0 15001,15000 15000,15000' ]
+
+# Between two distant berths, a stop just outside one keeps both stages quick.
+timeout 60 "$PROGRAM" sea plan 10,10 9,12 30000,30000 --avoid 11,10 --avoid 10,11 \
+  --avoid 29999,30000 --avoid 30000,29999 > plan
+[ "$(grep -o 'length [0-9]*' plan | tr '\n' ' ')" = 'length 3 length 59981 ' ]
