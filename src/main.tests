@@ -1,5 +1,7 @@
 // These tests run the real main on a simulated machine.
+import random
 import sim
+import system { FakeDisk, FakeStdout }
 import tasks
 import server/scenarios {
   CommandResult, check_all_or_nothing, check_concurrent, main_host, power_loss, read_file_bytes,
@@ -858,4 +860,46 @@ test "wherever a command is held up on its way to being refused, it makes no oth
     side = if first.exit_code == 0 { 4 } else { 3 }
     expect output("c status") == "{side} by {side}, 2 shoals, settled\n"
   })
+}
+
+const lagoon = Area { left: 0, top: 0, right: 47, bottom: 47 }
+
+// A change to some scattered spots or to a bank, and how many steps its waves get.
+data Episode { is_adding: Bool, count: u8, is_bank: Bool, steps: Patience }
+type Patience = none_at_all | some_steps(u8) | until_settled
+type Episodes = List<Episode> where it.size <= 4
+
+test "after any history, show reads at most a few times the tiles that it would once settled" (
+  seed: u32,
+  episodes: Episodes,
+) with Stdout = FakeStdout.new(), Fs, Disk, FileInfo, FileControl = FakeDisk.new() {
+  chart.create("c", Tiling { width: lagoon.width(), height: lagoon.height(), tile_side: 4 })
+  var sea = Chart.of(Pager.open_to_write("c", 200)), rng = random.new(seed)
+  _ = sea.apply(:add, [Area { ..lagoon, left: lagoon.right, top: lagoon.bottom }])
+  _ = sea.advance(100_000)
+
+  // Dredging picks from the same spots, so that it finds shoals there.
+  spots = List.filled_by(256, _ => Spot { x: rng.below(48), y: rng.below(48) })
+  for episode in episodes {
+    areas = if episode.is_bank {
+      [Area.between(spots[0], spots[episode.count])]
+    } else {
+      spots[..=episode.count].map(spot => Area.between(spot, spot))
+    }
+
+    _ = sea.apply(if episode.is_adding { :add } else { :dredge }, areas)
+    _ = sea.advance(match episode.steps {
+      :none_at_all => 0
+      :some_steps(steps) => 8 * Int(steps)
+      :until_settled => 100_000
+    })
+  }
+
+  sea.save()
+
+  // With one tile in the cache, each look at a tile is a read. A settled row looks at each of its
+  // own tiles once.
+  earlier = Disk.read_at.calls.size
+  run("c", 1, :show(none))
+  expect Disk.read_at.calls.size - earlier <= 3 * lagoon.height() * 12
 }
