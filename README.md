@@ -109,10 +109,10 @@ A long search takes 0.1 to 0.3 s and 10 to 30 MB for each million cells that it 
 - **Waves** (src/waves.stet). A cell on a wave's edge is either *spreading* its shoal to its neighbors, or *clearing* the ones that depended on it. That state is in the cell, so it's saved with the tile.
 - **Tiles** (src/chart.stet) are 64 by 64 cells, at 8 bytes a cell. The waves run a tile at a time, with all clearing before any spreading.
 - **Files** (src/pager.stet). A changed tile goes to an unused slot in `tiles`, and a save then replaces `manifest`, which has each tile's slot and checksum. A writer first cuts off any slots that were added after the last save, since a failed sync may have spoiled them. `compact` drops the empty tiles, moves the last ones into the gaps and shortens the file. Each stage is saved before the next begins.
-- **Answers** (src/soundings.stet). One is unsettled if some edge cell's distance, plus the steps from there, is small enough to change it.
+- **Answers** (src/soundings.stet). One is unsettled if some edge cell's distance, plus the steps from there, is small enough to change it. `show` finds the least such sum for a whole row of tiles at once (src/threats.stet).
 - **Plans** (src/plans.stet). Following the coasts of what's in the way shows whether a clearance can be kept (src/coasts.stet), and halving finds the widest that can. A* then finds a shortest track of cells (src/tracks.stet), which is straightened into legs (src/sights.stet). If following the coasts or A* takes long, it's also tried from the other stop, and the first to finish is used (src/races.stet).
 
-In one run on a chart of 8,192 by 8,192, loading 20,000 shoals took 9 s and 140 MB of memory. Dredging one of them then took under 10 ms.
+In one run on a chart of 8,192 by 8,192, loading 20,000 shoals took 9 s and 140 MB of memory. Dredging one of them then took under 10 ms. Drawing it with the waves half done took 1.3 times as long as once it had settled. Even a small drawing has to read the pending tiles whose waves might reach it.
 
 ## What's proved, and what's tested
 
@@ -123,6 +123,7 @@ These are proved for any size of chart and tile, and any order of additions, dre
 - **A route's settled clearance is right.** No shoal is nearer than that to any cell that the route touches, and the spot that's named is on the route, at that distance from its shoal (src/routes.stet and src/clearances.stet). A leg has every cell that its line touches, even at a corner, and no others (src/legs.stet).
 - **Pending work never changes a settled answer,** nor the spot or shoal that it names, and never makes it unsettled again. A later `add` or `dredge` may.
 - **A spot or a route is unsettled only if a wave is near enough that it might change the answer,** or it has no distance and some wave is left. So once none is left, every answer is settled. No such wave is overlooked, and the chart's *header*, which `status` prints from, lists just the tiles that have pending work (src/chart.stet).
+- **`show` finds the same answers as `at`,** settled or not, for each row of its area (src/threats.stet).
 - **Running the waves a tile at a time is the same as taking those steps on the whole chart.** A step changes only a cell and its neighbors, and depends on nothing that's more than two steps away (src/stepping.stet and src/locality.stet).
 - **Adding or dredging makes or removes just the shoals that it names,** and the waves never make or remove any (src/edits.stet).
 - **A wave stops at cells that it can't improve or invalidate.** A spreading step changes a neighbor only if that had no distance, or a larger one. A clearing step marks a neighbor for clearing only if that's farther out, and has no other way to its shoal. When shoals are dredged from a settled chart, no cell whose own shoal is still there is cleared, or gets another shoal or distance, even for a while (src/sparing.stet).
@@ -143,7 +144,8 @@ Only tested:
 - That the waves move on and finish, and that one shoal's wave visits no more cells than it has to. Waves that run together may step a cell more than once. Generated histories are compared with a fresh calculation, on tiles of 1 to 5 cells and across the seams of 64-cell ones.
 - That a plan's search ends and passes its checks, that none of its waypoints can be skipped, that they don't depend on a settled chart's history or the cache, and that "widest has" names the very spot that a plan without `--clearance` would. Generated plans are compared with a search of every possible leg, and test/plans.sh plans at full size. Other tests count the tiles that are read on the way to and from a berth. A plan's exit code is tested by examples.
 - The order of the cells along a leg, which decides which of several equally tight ones is named.
-- Reading the command line and `--from` files, handing each answer to its line, the drawing that `show` makes with its `?` marks, and the counts of shoals and of pending cells.
+- Reading the command line and `--from` files, handing each answer to its line, the drawing that `show` makes of its answers, with its `?` marks, and the counts of shoals and of pending cells.
+- That `show` reads at most a few times as many tiles while work is pending. test/shows.sh also times that.
 - That `compact` leaves just the tiles that are in use, in the space that it printed, and that every answer is the same afterward, even for a query that was running. test/compacts.sh also tries that at full size, with kills.
 - Kills, power cuts, failing disks and commands that overlap, in simulation, including what later commands do with the files that a failed one left. test/kills.sh also kills the built program, and checks spots and routes after each kill.
 - That a command stays with its chart if the folder is moved or replaced, at any of its file operations. Likewise, that a writer spares a hard-linked copy, whenever that's made. test/folders.sh also tries both with the built program.

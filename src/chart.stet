@@ -385,7 +385,7 @@ fn Chart.store_piece(edit self, patch: Patch, piece: Piece) -> Bool {
 }
 
 pub fn Chart.edges_in(edit self, tile: Int) -> List<Edge> {
-  claim if succeeds { @is_same_as(old self) }
+  claim @is_same_as(old self)
   claim if succeeds and @is_faithful() {
     every edge: Edge {
       result.has(edge)

@@ -80,6 +80,10 @@ pub fn Area.has(self, spot: Spot) -> Bool {
   @left <= spot.x <= @right and @top <= spot.y <= @bottom
 }
 
+pub fn Area.nearest_to(self, spot: Spot) -> Spot {
+  Spot { x: spot.x.clamp(@left, @right), y: spot.y.clamp(@top, @bottom) }
+}
+
 // Row by row, from the northwest.
 pub fn Area.spots(self) -> List<Spot> {
   claim every spot: Spot { result.has(spot) == @has(spot) }

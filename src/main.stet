@@ -10,6 +10,7 @@ import ./plans { LeastClearance }
 import ./reports
 import ./routes
 import ./soundings
+import ./threats { Sounder }
 import ./tiling { Side, Tiling }
 import ./waters { Waters }
 
@@ -131,11 +132,12 @@ fn edit_chart(
   run_waves(edit sea, options.steps, options.save_every)
 }
 
-fn show(edit sea: Chart, area: Area) {
-  sea.check_has(Spot { x: area.right, y: area.bottom })
+fn show(take sea: Chart, named: Area?) {
+  area = named else sea.header.tiling.bounds()
+  var sounder = Sounder.of(sea, area)
   for y in area.top..=area.bottom {
-    row = soundings.sound(edit sea, Area { ..area, top: y, bottom: y }.spots())
-    say(reports.map_row(sea.header, row))
+    row = sounder.row(y)
+    say(reports.map_row(sounder.sea.header, row))
   }
 }
 
@@ -210,10 +212,7 @@ fn run(folder: Path, cache: CachePages, command: Command) {
       say(reports.clearance(routes.clearance(edit sea, waypoints)))
     }
     :plan(stops, options) => plan_trip(Chart.of(Pager.open_to_read(folder, cache)), stops, options)
-    :show(area) => {
-      var sea = Chart.of(Pager.open_to_read(folder, cache))
-      show(edit sea, area else sea.header.tiling.bounds())
-    }
+    :show(area) => show(Chart.of(Pager.open_to_read(folder, cache)), area)
     :at(spots) => {
       var sea = Chart.of(Pager.open_to_read(folder, cache))
       for spot in spots { sea.check_has(spot) }

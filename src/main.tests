@@ -903,3 +903,14 @@ test "after any history, show reads at most a few times the tiles that it would 
   run("c", 1, :show(none))
   expect Disk.read_at.calls.size - earlier <= 3 * lagoon.height() * 12
 }
+
+test "a refused create leaves an unsettled chart to be drawn as it was" with scenarios {
+  scenarios.run(main, autostart: false, () => {
+    expect output("pool create 7 3") == ""
+    expect output("pool add 1,1") == "added 1 shoal\ntook 21 steps, settled\n"
+    expect output("pool add 6,0 --steps 0")
+      == "added 1 shoal\ntook 0 steps, unsettled: 0 clearing and 1 spreading, in 1 tile\n"
+    expect run_command("pool create 5 5") == failure(1, `"pool/manifest": it already exists`)
+    expect output("pool show") == "2 1 2 3 4?5?#\n1 # 1 2 3 4?5?\n2 1 2 3 4 5?6?\n"
+  })
+}

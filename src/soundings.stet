@@ -62,7 +62,8 @@ pub spec fn is_right(whole: Patch, spot: Spot, answer: Nearest?) -> Bool {
 
 // This is quickest if spots that are near each other in the list are near on the chart.
 pub fn sound(edit sea: Chart, spots: [Spot]) -> List<Sounding> {
-  claim if succeeds { sea.is_same_as(old sea) and result.size == spots.size }
+  claim sea.is_same_as(old sea)
+  claim if succeeds { result.size == spots.size }
   claim every index, spot in spots {
     if succeeds and sea.is_faithful() and sea.lists_edges() {
       result[index] == sounding_at(sea.whole(), spot)
@@ -102,9 +103,8 @@ spec fn are_soundings(sea: Chart, spots: [Spot], soundings: [Sounding]) -> Bool 
 }
 
 fn sound_batch(edit sea: Chart, spots: [Spot]) -> List<Sounding> {
-  claim if succeeds {
-    sea.is_same_as(old sea) and are_soundings(sea, spots, result)
-  }
+  claim sea.is_same_as(old sea)
+  claim if succeeds { are_soundings(sea, spots, result) }
 
   var found = List<Nearest?>(), probes = List<Probe>()
   for done, spot in spots {
@@ -160,7 +160,8 @@ pub proof fn a_settled_sounding_lasts(whole: Patch, later: Patch, count: Int, sp
 
 // The probes that no edge threatens. Reads only the tiles whose edges are near enough to matter.
 pub fn safe_among(edit sea: Chart, probes: [Probe]) -> List<Probe> {
-  claim if succeeds { sea.is_same_as(old sea) and is_selection(result, probes) }
+  claim sea.is_same_as(old sea)
+  claim if succeeds { is_selection(result, probes) }
 
   // It finds just what a search of the whole chart would.
   claim every probe in probes {

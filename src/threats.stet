@@ -1,0 +1,418 @@
+// Sounds a whole area a row at a time, with the same answers as `sound`.
+//
+// That looks for threats near each few spots, which is slow for millions of them. This works out a
+// *band* at a time, which is the area's part of one row of tiles. Each spot gets a *level*, the
+// least distance that some edge threatens there.
+import ./cells { Cell, Distance }
+import ./chart { Chart }
+import ./exactness { is_out_of_reach }
+import ./geometry { Area, Coordinate, Spot }
+import ./levels { Level, Levels, calm }
+import ./pager { Damaged }
+import ./pages { Edge }
+import ./soundings { Sounding, answer_at, nearest_to, sound, sounding_at }
+import ./soundness { steps }
+import ./tiling { Tiling }
+import ./waves { Patch }
+
+pub type Sounder {
+  pub readonly sea: Chart,
+  pub readonly area: Area,
+  // The band of the last row that was sounded, and its levels if they're of use.
+  band: Area? = none,
+  levels: Levels? = none,
+  // For a tile that's north or south of a band, its edges as noted on the row that faces it. So a
+  // tile isn't read again for each band that it may threaten.
+  rims: Map<Int, Levels> = Map(),
+}
+  // What's kept is never out of date.
+  claim if @sea.is_faithful() { are_rims(@sea, @rims) }
+  claim if @levels is some(levels) {
+    @band == levels.area
+      and not @sea.is_settled()
+      and (not (@sea.is_faithful() and @sea.lists_edges()) or decides(@sea.whole(), levels))
+  }
+
+pub fn Sounder.of(take sea: Chart, area: Area) -> Sounder {
+  claim if succeeds { result.sea.is_same_as(old sea) and result.area == area }
+
+  sea.check_has(Spot { x: area.right, y: area.bottom })
+  Sounder { sea, area }
+}
+
+// This is quickest if the rows come in order.
+pub fn Sounder.row(edit self, y: Coordinate) -> List<Sounding> {
+  require @area.top <= y <= @area.bottom
+  claim if succeeds {
+    @sea.is_same_as(old @sea) and @area == old @area and result.size == @area.width()
+  }
+
+  claim every index in 0..@area.width() {
+    if succeeds and @sea.is_faithful() and @sea.lists_edges() {
+      result[index] == sounding_at(@sea.whole(), Spot { x: @area.left + index, y })
+    }
+  }
+
+  side = @sea.header.tiling.tile_side
+  top = y / side * side
+  band = Area { ..@area, top: max(top, @area.top), bottom: min(top + side - 1, @area.bottom) }
+  if @band != band and not @sea.is_settled() {
+    // A band may read tiles that this row doesn't need. If it needs a damaged one, `sound` says so.
+    @levels = levels_in(edit @sea, edit @rims, band) catch Damaged(_) { none }
+    @band = band
+  }
+
+  spots = List.filled_by(band.width(), index => Spot { x: band.left + index, y })
+  levels = @levels else return sound(edit @sea, spots)
+  var soundings = List<Sounding>()
+  for done, spot in spots {
+    invariant @sea.is_same_as(old @sea) and soundings.size == done
+    invariant every index in 0..done {
+      if @sea.is_faithful() and @sea.lists_edges() {
+        soundings[index] == sounding_at(@sea.whole(), spots[index])
+      }
+    }
+
+    nearest = nearest_to(edit @sea, spot)
+    is_settled = nearest is some(found) and found.distance < levels.at(spot)
+    soundings.push(Sounding { nearest, is_settled })
+  }
+
+  soundings
+}
+
+// The least distance that an edge threatens at its own spot. That grows by one with each step away.
+fn level_of(cell: Cell) -> Level {
+  claim every steps_away: Distance, distance: Distance {
+    if cell.state is not :resting {
+      cell.threatens(steps_away, distance) == (result + steps_away <= distance)
+    }
+  }
+
+  cell.distance + Int(cell.state is :spreading)
+}
+
+// Takes in the nearest edges first. Those often threaten so much that the rest needn't be read.
+fn levels_in(edit sea: Chart, edit rims: Map<Int, Levels>, band: Area) -> Levels {
+  spec whole = (old sea).whole()
+  proved require if sea.is_faithful() { are_rims(sea, rims) }
+  claim sea.is_same_as(old sea) and (are_rims(sea, rims) or not sea.is_faithful())
+  claim if succeeds { result.area == band }
+  claim if succeeds and sea.is_faithful() and sea.lists_edges() { decides(whole, result) }
+
+  distances = distances_in(edit sea, band)
+  var levels = Levels.new(band), noted = Set<Int>(), reach = 2 * sea.header.tiling.tile_side
+  var farthest = farthest_unthreatened(distances, levels)
+  loop {
+    invariant sea.is_same_as(old sea) and levels.area == band
+    invariant if sea.is_faithful() { are_distances(distances, whole) }
+    invariant bounds_unthreatened(farthest, distances, levels)
+
+    invariant if sea.is_faithful() {
+      are_rims(sea, rims)
+        and is_founded(whole, levels)
+        and allows_for(levels, whole, sea.header.tiling, noted)
+    }
+
+    radius = min(reach, farthest)
+    near = sea.tiles_with_edges_near(band, radius)
+    if not near.all(tile => noted.has(tile)) {
+      take_in(edit sea, edit rims, edit levels, edit noted, near)
+      farthest = farthest_unthreatened(distances, levels)
+    }
+
+    if farthest <= radius {
+      proof if sea.is_faithful() and sea.lists_edges() {
+        the_rest_are_too_far(levels, distances, whole, sea.header.tiling, noted, radius)
+      }
+
+      return levels
+    }
+
+    reach *= 8
+  }
+}
+
+fn take_in(
+  edit sea: Chart,
+  edit rims: Map<Int, Levels>,
+  edit levels: Levels,
+  edit noted: Set<Int>,
+  tiles: [Int],
+) {
+  spec whole = (old sea).whole()
+  spec layout = (old sea).header.tiling
+  proved require if sea.is_faithful() {
+    are_rims(sea, rims)
+      and is_founded(sea.whole(), levels)
+      and allows_for(levels, sea.whole(), sea.header.tiling, noted)
+  }
+
+  claim sea.is_same_as(old sea) and (are_rims(sea, rims) or not sea.is_faithful())
+  claim if succeeds {
+    is_no_higher(levels, old levels) and every tile in tiles { noted.has(tile) }
+  }
+
+  claim if succeeds and sea.is_faithful() {
+    is_founded(whole, levels) and allows_for(levels, whole, layout, noted)
+  }
+
+  for done, tile in tiles {
+    invariant sea.is_same_as(old sea) and is_no_higher(levels, old levels)
+    invariant every earlier in tiles[..done] { noted.has(earlier) }
+    invariant if sea.is_faithful() { are_rims(sea, rims) and is_founded(whole, levels) }
+    invariant every other: Int {
+      if sea.is_faithful() and noted.has(other) { has_edges_of(levels, whole, layout, other) }
+    }
+
+    if noted.add(tile) { note_tile(edit sea, edit rims, edit levels, tile) }
+  }
+
+  spec unspread = levels
+  levels.spread()
+  proof if sea.is_faithful() {
+    spreading_allows_for_them(unspread, levels, whole, layout, noted)
+  }
+}
+
+// A spot that has no distance is left calm.
+fn distances_in(edit sea: Chart, band: Area) -> Levels {
+  spec whole = (old sea).whole()
+  claim sea.is_same_as(old sea)
+  claim if succeeds { result.area == band }
+  claim if succeeds and sea.is_faithful() { are_distances(result, whole) }
+
+  var distances = Levels.new(band)
+  pieces = sea.header.tiling.pieces(band)
+  for done, piece in pieces {
+    invariant sea.is_same_as(old sea) and distances.area == band
+    invariant every spot: Spot {
+      if sea.is_faithful() and answer_at(whole, spot) is some(nearest) {
+        distances.at(spot) >= nearest.distance
+          and (distances.at(spot) == nearest.distance
+            or not pieces[..done].any(earlier => earlier.area.has(spot)))
+      }
+    }
+
+    patch = sea.load(piece.area)
+    spots = piece.area.spots()
+    spec before = distances
+    for seen, spot in spots {
+      invariant distances.area == band
+      invariant every other: Spot {
+        distances.at(other)
+          == if spots[..seen].has(other) and answer_at(patch, other) is some(nearest) {
+            min(before.at(other), nearest.distance)
+          } else {
+            before.at(other)
+          }
+      }
+
+      if patch.at(spot) is some(cell) and cell.state is not :clearing {
+        distances.note(spot, cell.distance)
+      }
+    }
+  }
+
+  distances
+}
+
+// The largest distance that's below its level, or -1.
+fn farthest_unthreatened(distances: Levels, levels: Levels) -> Int {
+  proved require distances.area == levels.area
+  claim bounds_unthreatened(result, distances, levels)
+
+  var farthest = -1
+  for y in levels.area.top..=levels.area.bottom {
+    for x in levels.area.left..=levels.area.right {
+      invariant every spot: Spot {
+        if (spot.y, spot.x) < (y, x) and distances.at(spot) < levels.at(spot) {
+          distances.at(spot) <= farthest
+        }
+      }
+
+      distance = distances.at(Spot { x, y })
+      if distance < levels.at(Spot { x, y }) { farthest = max(farthest, distance) }
+    }
+  }
+
+  farthest
+}
+
+fn note_tile(edit sea: Chart, edit rims: Map<Int, Levels>, edit levels: Levels, tile: Int) {
+  spec whole = (old sea).whole()
+  proved require if sea.is_faithful() { are_rims(sea, rims) and is_founded(sea.whole(), levels) }
+  claim sea.is_same_as(old sea) and (are_rims(sea, rims) or not sea.is_faithful())
+  claim if succeeds { is_no_higher(levels, old levels) }
+  claim if succeeds and sea.is_faithful() {
+    is_founded(whole, levels) and has_edges_of(levels, whole, sea.header.tiling, tile)
+  }
+
+  area = sea.header.tiling.area_of(tile)
+  y = if area.bottom < levels.area.top {
+    area.bottom
+  } else if area.top > levels.area.bottom {
+    area.top
+  } else {
+    return note_edges(edit sea, edit levels, tile)
+  }
+
+  row = Area { ..area, top: y, bottom: y }
+  if rims.get(tile)?.area != row {
+    var rim = Levels.new(row)
+    note_edges(edit sea, edit rim, tile)
+    rims[tile] = rim
+  }
+
+  rim = rims[tile]
+  for x in row.left..row.right + 1 {
+    invariant is_no_higher(levels, old levels)
+      and (is_founded(whole, levels) or not sea.is_faithful())
+    invariant every spot: Spot {
+      if row.has(spot) and spot.x < x { levels.has_noted(spot, rim.at(spot)) }
+    }
+
+    levels.note(Spot { x, y }, rim.at(Spot { x, y }))
+  }
+
+  // The rim lies between the tile's edges and the band.
+  prove every edge: Spot, level: Int {
+    if area.has(edge) and rim.has_noted(edge, level) { levels.has_noted(edge, level) }
+  } by {
+    prove levels.has_noted(row.nearest_to(edge), rim.at(row.nearest_to(edge)))
+  }
+}
+
+fn note_edges(edit sea: Chart, edit levels: Levels, tile: Int) {
+  spec whole = (old sea).whole()
+  proved require if sea.is_faithful() { is_founded(sea.whole(), levels) }
+  claim sea.is_same_as(old sea)
+  claim if succeeds { is_no_higher(levels, old levels) }
+  claim if succeeds and sea.is_faithful() {
+    is_founded(whole, levels) and has_edges_of(levels, whole, sea.header.tiling, tile)
+  }
+
+  edges = sea.edges_in(tile)
+  prove every spot: Spot {
+    if sea.is_faithful() and sea.header.tiling.is_in(spot, tile) and whole.at(spot) is some(cell) {
+      cell.state is :resting or edges.has(Edge { spot, cell })
+    }
+  }
+
+  for done, edge in edges {
+    invariant is_no_higher(levels, old levels)
+      and (is_founded(whole, levels) or not sea.is_faithful())
+    invariant every earlier in edges[..done] {
+      levels.has_noted(earlier.spot, level_of(earlier.cell))
+    }
+
+    levels.note(edge.spot, level_of(edge.cell))
+  }
+}
+
+// An answer is below its level just if no edge threatens it.
+spec fn decides(whole: Patch, levels: Levels) -> Bool {
+  every spot: Spot {
+    if levels.area.has(spot) and answer_at(whole, spot) is some(nearest) {
+      (nearest.distance < levels.at(spot)) == is_out_of_reach(whole, spot, nearest.distance)
+    }
+  }
+}
+
+spec fn are_distances(distances: Levels, whole: Patch) -> Bool {
+  every spot: Spot {
+    if distances.area.has(spot) and answer_at(whole, spot) is some(nearest) {
+      distances.at(spot) == nearest.distance
+    }
+  }
+}
+
+// No distance that's below its level is more than `limit`.
+spec fn bounds_unthreatened(limit: Int, distances: Levels, levels: Levels) -> Bool {
+  every spot: Spot {
+    if distances.at(spot) < levels.at(spot) { distances.at(spot) <= limit }
+  }
+}
+
+// Some edge really threatens each level that isn't calm.
+spec fn is_founded(whole: Patch, levels: Levels) -> Bool {
+  every spot: Spot {
+    levels.at(spot) == calm or not is_out_of_reach(whole, spot, levels.at(spot))
+  }
+}
+
+spec fn has_edges_of(levels: Levels, whole: Patch, layout: Tiling, tile: Int) -> Bool {
+  every edge: Spot {
+    if layout.is_in(edge, tile) and whole.at(edge) is some(cell) and cell.state is not :resting {
+      levels.has_noted(edge, level_of(cell))
+    }
+  }
+}
+
+spec fn are_rims(sea: Chart, rims: Map<Int, Levels>) -> Bool {
+  every tile, rim in rims {
+    is_founded(sea.whole(), rim) and has_edges_of(rim, sea.whole(), sea.header.tiling, tile)
+  }
+}
+
+spec fn is_no_higher(levels: Levels, before: Levels) -> Bool {
+  levels.area == before.area and every spot: Spot { levels.at(spot) <= before.at(spot) }
+}
+
+// No edge in these tiles threatens less than a spot's level.
+spec fn allows_for(levels: Levels, whole: Patch, layout: Tiling, tiles: Set<Int>) -> Bool {
+  every edge: Spot, spot: Spot {
+    if tiles.has(layout.tile_at(edge))
+        and levels.area.has(spot)
+        and whole.at(edge) is some(cell)
+        and cell.state is not :resting {
+      levels.at(spot) <= level_of(cell) + steps(edge, spot)
+    }
+  }
+}
+
+proof fn spreading_allows_for_them(
+  unspread: Levels,
+  levels: Levels,
+  whole: Patch,
+  layout: Tiling,
+  tiles: Set<Int>,
+) {
+  require whole.area == layout.bounds(), levels.is_spread_from(unspread)
+  require every tile: Int {
+    if tiles.has(tile) { has_edges_of(unspread, whole, layout, tile) }
+  }
+
+  claim allows_for(levels, whole, layout, tiles)
+
+  prove every edge: Spot, spot: Spot, level: Int {
+    if levels.area.has(spot) and unspread.has_noted(edge, level) {
+      levels.at(spot) <= level + steps(edge, spot)
+    }
+  } by {
+    entry = levels.area.nearest_to(edge)
+    prove levels.at(spot) <= unspread.at(entry) + steps(entry, spot)
+  }
+}
+
+proof fn the_rest_are_too_far(
+  levels: Levels,
+  distances: Levels,
+  whole: Patch,
+  layout: Tiling,
+  tiles: Set<Int>,
+  radius: Int,
+) {
+  require is_founded(whole, levels), allows_for(levels, whole, layout, tiles)
+  require distances.area == levels.area, are_distances(distances, whole)
+  require bounds_unthreatened(radius, distances, levels)
+  require every edge: Spot, spot: Spot {
+    if levels.area.has(spot)
+        and whole.at(edge) is some(cell)
+        and cell.threatens(steps(edge, spot), radius) {
+      tiles.has(layout.tile_at(edge))
+    }
+  }
+
+  claim decides(whole, levels)
+}
