@@ -25,7 +25,6 @@ pub fn are_joined(edit waters: Waters, from: Spot, to: Spot, kept: Room) -> Bool
   if waters.room_at(from) < kept or waters.room_at(to) < kept { return false }
 
   var forward = Meeting { a: from, b: to }, backward = Meeting { a: to, b: from }
-  proof if joins(way, to, from) { walks.joined_both_ways(way, to, from) }
   loop {
     invariant waters.is_same_as(old waters)
     invariant if waters.sea.is_faithful() {
@@ -107,21 +106,13 @@ proof fn an_end_may_move(way: Fairway, a: Spot, b: Spot) {
     }
   } by {
     walks.going_on(way, a, a, next)
-    walks.joined_to_the_same(way, a, next, b)
   }
 
   claim every next: Spot {
     if joins(way, b, next) or (steps(b, next) == 1 and way.has(next)) {
       way.has(next) and joins(way, a, next) == joins(way, a, b)
     }
-  } by {
-    walks.going_on(way, b, b, next)
-    walks.joined_to_the_same(way, b, next, a)
   }
-
-  walks.a_spot_joins_itself(way, a)
-  walks.a_spot_joins_itself(way, b)
-  walks.joined_to_the_same(way, a, a, b)
 }
 
 // Follows a coast both ways from a spot that's blocked on its way to `target`.

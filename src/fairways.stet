@@ -65,11 +65,7 @@ pub proof fn a_route_runs_both_ways(way: Fairway, from: Spot, to: Spot, waypoint
   require way.has_route(from, to, waypoints), way.has(to)
   claim way.has_route(to, from, waypoints.reversed())
 
-  prove every a: Spot, b: Spot, cell: Spot {
-    legs.touches(a, b, cell) == legs.touches(b, a, cell)
-  } by {
-    legs.a_leg_runs_both_ways(a, b, cell)
-  }
+  prove every a: Spot, b: Spot, cell: Spot { legs.touches(a, b, cell) == legs.touches(b, a, cell) }
 }
 
 // The route stays on the chart, and touches no shoal and no avoided cell.

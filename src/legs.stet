@@ -16,10 +16,6 @@ spec fn is_between(from: Spot, to: Spot, cell: Spot) -> Bool {
     and min(from.y, to.y) <= cell.y <= max(from.y, to.y)
 }
 
-pub proof fn a_leg_runs_both_ways(from: Spot, to: Spot, cell: Spot) {
-  claim touches(from, to, cell) == touches(to, from, cell)
-}
-
 // A ship that has sailed any fraction `sailed / length` of a leg is in a cell that the leg touches.
 // On a cell's side or corner, it counts as in each of the cells that meet there.
 pub proof fn a_ship_is_only_in_touched_cells(

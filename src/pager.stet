@@ -113,7 +113,8 @@ pub spec fn Contents.page(self, number: Int) -> [u8] {
   @pages.get(number) else repeated_byte(0, @page_size)
 }
 
-// Once a call has failed, drop the Pager. The files still hold a whole commit.
+// Once a writer's call has failed, drop the Pager. The files still hold a whole commit. A reader
+// may go on to other pages.
 pub type Pager {
   folder: io.Folder,
   file: io.File,

@@ -104,7 +104,6 @@ fn levels_in(edit sea: Chart, edit rims: Map<Int, Levels>, band: Area) -> Levels
   var levels = Levels.new(band), noted = Set<Int>(), reach = 2 * sea.header.tiling.tile_side
   var farthest = farthest_unthreatened(distances, levels)
   loop {
-    invariant sea.is_same_as(old sea) and levels.area == band
     invariant if sea.is_faithful() { are_distances(distances, whole) }
     invariant bounds_unthreatened(farthest, distances, levels)
 
@@ -157,13 +156,8 @@ fn take_in(
     is_founded(whole, levels) and allows_for(levels, whole, layout, noted)
   }
 
-  for done, tile in tiles {
-    invariant sea.is_same_as(old sea) and is_no_higher(levels, old levels)
-    invariant every earlier in tiles[..done] { noted.has(earlier) }
+  for tile in tiles {
     invariant if sea.is_faithful() { are_rims(sea, rims) and is_founded(whole, levels) }
-    invariant every other: Int {
-      if sea.is_faithful() and noted.has(other) { has_edges_of(levels, whole, layout, other) }
-    }
 
     if noted.add(tile) { note_tile(edit sea, edit rims, edit levels, tile) }
   }
@@ -198,7 +192,6 @@ fn distances_in(edit sea: Chart, band: Area) -> Levels {
     spots = piece.area.spots()
     spec before = distances
     for seen, spot in spots {
-      invariant distances.area == band
       invariant every other: Spot {
         distances.at(other)
           == if spots[..seen].has(other) and answer_at(patch, other) is some(nearest) {
@@ -389,9 +382,6 @@ proof fn spreading_allows_for_them(
     if levels.area.has(spot) and unspread.has_noted(edge, level) {
       levels.at(spot) <= level + steps(edge, spot)
     }
-  } by {
-    entry = levels.area.nearest_to(edge)
-    prove levels.at(spot) <= unspread.at(entry) + steps(entry, spot)
   }
 }
 

@@ -44,12 +44,11 @@ pub fn shortest_track(edit waters: Waters, from: Spot, to: Spot, kept: Room) -> 
   claim if succeeds and waters.sea.is_faithful() { needs(way, from, to, result.length) }
 
   var forward = Search.new(from, to, kept), backward = Search.new(to, from, kept)
+
+  // Each search starts out sound, for the same reason.
   proof no_walk_beats_a_leg(way, from, to)
   proof no_walk_beats_a_leg(way, to, from)
   loop {
-    invariant waters.is_same_as(old waters)
-    invariant forward.start == from and forward.goal == to and forward.kept == kept
-    invariant backward.start == to and backward.goal == from and backward.kept == kept
     invariant if waters.sea.is_faithful() { forward.is_sound(way) and backward.is_sound(way) }
 
     if is_backward_turn(forward.effort(), backward.effort(), from.steps_to(to)) {
@@ -95,7 +94,6 @@ fn Search.advance(edit self, edit waters: Waters) -> Track? {
   @length += 2
   round = replace(edit @round, [])
   for done, (x, y) in round {
-    invariant waters.is_same_as(old waters) and @has_same_aim_as(old self) and @round.is_empty()
     invariant if waters.sea.is_faithful() and (old self).is_sound(way) {
       @is_under_way(way, @length, round[done..])
     }

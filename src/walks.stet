@@ -91,21 +91,6 @@ pub proof fn joined_both_ways(way: Fairway, a: Spot, b: Spot) {
   joined_through(way, b, b, a)
 }
 
-pub proof fn joined_to_the_same(way: Fairway, a: Spot, b: Spot, other: Spot) {
-  require joins(way, a, b)
-  claim way.has(b) and joins(way, b, other) == joins(way, a, other)
-  claim joins(way, other, a) == joins(way, a, other)
-    and joins(way, other, b) == joins(way, b, other)
-
-  joined_both_ways(way, a, b)
-  if joins(way, a, other) { joined_both_ways(way, a, other) }
-  if joins(way, b, other) { joined_both_ways(way, b, other) }
-  if joins(way, other, a) { joined_both_ways(way, other, a) }
-  if joins(way, other, b) { joined_both_ways(way, other, b) }
-  if joins(way, other, a) { joined_through(way, b, a, other) }
-  if joins(way, other, b) { joined_through(way, a, b, other) }
-}
-
 pub proof fn needed_both_ways(way: Fairway, a: Spot, b: Spot, least: Int) {
   require needs(way, a, b, least)
   claim needs(way, b, a, least)
@@ -114,7 +99,6 @@ pub proof fn needed_both_ways(way: Fairway, a: Spot, b: Spot, least: Int) {
     if reaches(way, b, a, count.value) { count.value >= least }
   } by {
     walks_meet(way, a, b, a, 0, count.value)
-    a_walk_counts(way, a, b, count, least)
   }
 }
 
