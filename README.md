@@ -84,13 +84,13 @@ Each stage is planned by itself, and gets a line. It takes the widest route, cou
 
 A plan goes by what the cells hold so far, and a cell with no distance counts as open water. While any work is pending, every line is unsettled. A search that comes to a damaged tile stops there.
 
-**Time and memory.** A stage is searched from both stops, so it costs about the same into a berth as out of it. Two kinds of stage are still costly:
+**Time and memory.** A long stage is searched from both stops, so the way into a berth costs at most a few times the way out. Two kinds of stage are still costly:
 - **Between two distant berths,** if each opens away from the other. The search covers the whole rectangle between them, however small the berths are. Add a stop in open water just outside either one.
 - **Around something large, or something that's far from both stops,** if a route has to double back to clear it. The search covers every cell that's no farther from the stops than the route is long. Add a stop at the place where you'd round it.
 
 Without `--clearance`, any gap that's tighter than the widest route counts as closed, so shoals can shelter a stop that doesn't look like a berth. A small `--clearance` opens those gaps. Each stage is the best by itself, so an added stop may make the trip longer or tighter.
 
-A long search takes 0.1 to 0.3 s and 10 to 30 MB for each million cells that it covers, and at least 16 KB for each tile that it touches, on top of the `--cache`. That memory is reused for the next stage, but a costly stage on the largest charts may not fit in memory. In one run each:
+A long search takes 0.1 to 0.5 s and 10 to 40 MB for each million cells that it covers, and at least 16 KB for each tile that it touches, on top of the `--cache`. That memory is reused for the next stage, but a costly stage on the largest charts may not fit in memory. In one run each:
 
 | Chart | Stage | Time | Memory |
 |-|-|-|-|
@@ -99,6 +99,7 @@ A long search takes 0.1 to 0.3 s and 10 to 30 MB for each million cells that it 
 | 65,536 by 65,536 | Into a berth that's 60,000 steps away | 0.2 s | 115 MB |
 | 8,192 by 8,192 | Corner to corner, among 20,000 shoals | 0.1 s | 70 MB |
 | 4,096 by 4,096 | A channel that winds through every other row | 2.3 s | 250 MB |
+| 4,096 by 4,096 | A channel that winds along the diagonals, bending at every step | 5 s | 470 MB |
 | 65,536 by 65,536 | Between two berths that are 20,000 steps apart on a diagonal | 17 s | 1.5 GB |
 | | The same, with a stop just outside one | 0.04 s | 40 MB |
 | 65,536 by 65,536 | Around a wall of 32,000 cells | 30 s | 2.6 GB |

@@ -1,5 +1,5 @@
 #!/bin/sh
-# Draws a chart of 16 million cells with the built program, while 20,000 shoals' waves are under way.
+# Draws 16 million cells with the built program, while 20,000 shoals' waves are under way.
 set -eu
 
 awk 'BEGIN { for (i = 1; i <= 20000; i++) print (i*i*7+i*13)%4093 "," (i*i*i+i*29)%4091 }' > shoals
@@ -23,7 +23,7 @@ settled=$(draw sea)
 expect_drawing() {
   took=$(draw "$1")
   [ "$(cksum < drawing)" = "$2" ] || { echo "$1: the drawing has $(cksum < drawing)"; exit 1; }
-  [ "$took" -le $((5 * settled)) ] || { echo "$1 took $took, against $settled once settled"; exit 1; }
+  [ "$took" -le $((5 * settled)) ] || { echo "$1 took $took, not about $settled"; exit 1; }
 }
 
 expect_drawing adding '2639304163 83888668'
