@@ -914,3 +914,30 @@ test "a refused create leaves an unsettled chart to be drawn as it was" with sce
     expect output("pool show") == "2 1 2 3 4?5?#\n1 # 1 2 3 4?5?\n2 1 2 3 4 5?6?\n"
   })
 }
+
+test "a dredging that's stopped partway marks just the answers that it may change" with scenarios {
+  scenarios.run(main, autostart: false, () => {
+    write_file("survey", "2,1\r\n\n9,0\n")
+    expect output("reach create 12 5") == ""
+    expect output("reach add 10,0:9,0 --from survey --from -", input: " 6,4 \n2,1\n")
+      == "added 4 shoals\ntook 60 steps, settled\n"
+    expect output("reach route 0,4 4,2 11,3") == "clearance 2 at 2,3, shoal 2,1, settled\n"
+    expect run_command("reach add 3,3 12,0")
+      == failure(2, "12,0 is off the chart, which ends at 11,4")
+    expect output("reach dredge 2,1 0,4 --steps 1")
+      == "dredged 1 shoal\ntook 1 step, unsettled: 4 clearing and 0 spreading, in 1 tile\n"
+    expect run_command("reach at 3,1 3,3 5,3 10,0") == ending(0, [
+      "3,1: distance unknown, unsettled",
+      "3,3: distance 3, shoal 2,1, unsettled",
+      "5,3: distance 2, shoal 6,4, settled",
+      "10,0: distance 0, shoal 10,0, settled",
+    ])
+    expect run_command("reach show 9,2:1,0") == ending(0, [
+      " 2? .? 2? 3? 4? 3  2  1  #",
+      " .? .? .? 2? 3? 3  3  2  1",
+      " 2? .? 2? 3? 3  2  3  3  2",
+    ])
+    expect output("reach status")
+      == "12 by 5, 3 shoals, unsettled: 4 clearing and 0 spreading, in 1 tile\n"
+  })
+}
