@@ -10,9 +10,12 @@ import server/scenarios {
 import ./cells
 import ./model { fresh_distance }
 
+// Runs a test's commands on a machine that has the program, and no charts.
+fn with_machine(scene: fn()) { scenarios.run(main, autostart: false, scene) }
+
 // Runs a test's commands on a machine that has an empty chart, c, of two tiles.
 fn with_chart(scene: fn()) {
-  scenarios.run(main, autostart: false, () => {
+  with_machine(() => {
     expect run_command("c create 70 3") == CommandResult {}
     scene()
   })
@@ -114,6 +117,16 @@ test "create doesn't hide that a chart has lost its tiles" with scenarios {
   })
 }
 
+// Changes a byte in each tile of the chart c whose first cell has this distance.
+fn damage_tile(first_distance: Int) {
+  var contents = read_file_bytes("c/tiles") else panic("the chart has this file")
+  for start in 0..contents.size by 64 * 64 * 8 {
+    if cells.unpack(contents.load_le64(start))?.distance == first_distance { contents[start] ^= 4 }
+  }
+
+  write_file("c/tiles", contents)
+}
+
 test "damage is reported" with scenarios {
   with_chart(() => {
     _ = output("c add 0,0 --steps 0")
@@ -144,7 +157,7 @@ fn sample_tiles() -> List<u8> {
 }
 
 test "a chart that an earlier build saved still answers, and resumes its waves" with scenarios {
-  scenarios.run(main, autostart: false, () => {
+  with_machine(() => {
     write_file("c/manifest", each(first_manifest, second_manifest))
     write_file("c/tiles", sample_tiles())
     if each(false, true) { expect_compacted("c", "2 tiles", 64) }
@@ -159,17 +172,12 @@ test "a chart that an earlier build saved still answers, and resumes its waves" 
 
 test "a wave that meets a damaged tile keeps what it saved, and other tiles still answer"
     with scenarios {
-  scenarios.run(main, autostart: false, () => {
+  with_machine(() => {
     _ = output("c create 130 1")
     _ = output("c add 129,0")
 
     // The last tile is the only one that starts with a distance of 1.
-    var contents = read_file_bytes("c/tiles") else panic("the chart has this file")
-    for start in 0..contents.size by 64 * 64 * 8 {
-      if cells.unpack(contents.load_le64(start))?.distance == 1 { contents[start] ^= 4 }
-    }
-
-    write_file("c/tiles", contents)
+    damage_tile(first_distance: 1)
     damage = failure(3, "tile 2 of the chart is damaged")
     options = "--save-every 10{each("", " --steps 500")}"
     if each(true, false) {
@@ -187,17 +195,12 @@ test "a wave that meets a damaged tile keeps what it saved, and other tiles stil
 }
 
 test "a wave beside a damaged tile holds up later ones, whose answers stay marked" with scenarios {
-  scenarios.run(main, autostart: false, () => {
+  with_machine(() => {
     _ = output("c create 320 1")
     _ = output("c add 0,0 90,0 110,0 290,0 310,0")
 
     // The first tile is the only one that starts with a shoal.
-    var contents = read_file_bytes("c/tiles") else panic("the chart has this file")
-    for start in 0..contents.size by 64 * 64 * 8 {
-      if cells.unpack(contents.load_le64(start))?.distance == 0 { contents[start] ^= 4 }
-    }
-
-    write_file("c/tiles", contents)
+    damage_tile(first_distance: 0)
     expect output("c add 296,0") == "added 1 shoal\ntook 9 steps, settled\n"
 
     stuck = CommandResult {
@@ -285,7 +288,7 @@ fn ending(exit_code: Int, lines: [Str]) -> CommandResult {
 
 // Runs a test's commands on a settled chart that has two shoals.
 fn with_bay(scene: fn()) {
-  scenarios.run(main, autostart: false, () => {
+  with_machine(() => {
     expect output("bay create 9 5") == ""
     expect output("bay add 4,0 4,2") == "added 2 shoals\ntook 45 steps, settled\n"
     scene()
@@ -382,17 +385,12 @@ test "a plan with a bad argument prints nothing" with scenarios {
 }
 
 test "a damaged tile stops a plan that needs it, and no other" with scenarios {
-  scenarios.run(main, autostart: false, () => {
+  with_machine(() => {
     _ = output("c create 192 66")
     _ = output("c add 64,0")
 
     // The middle one of the northern tiles is the only one that starts with a shoal.
-    var contents = read_file_bytes("c/tiles") else panic("the chart has this file")
-    for start in 0..contents.size by 64 * 64 * 8 {
-      if cells.unpack(contents.load_le64(start))?.distance == 0 { contents[start] ^= 4 }
-    }
-
-    write_file("c/tiles", contents)
+    damage_tile(first_distance: 0)
     damage = failure(3, "tile 1 of the chart is damaged")
     beside = "63,5 63,9: length 4, clearance 6 at 63,5, shoal 64,0, settled\n"
     expect output("c plan 63,5 63,9") == beside
@@ -434,7 +432,7 @@ fn expect_compacted(folder: Str, tiles: Str, kibibytes: Int) {
 
 test "compact leaves the tiles that are in use, and a dredged chart as small as a new one"
     with scenarios {
-  scenarios.run(main, autostart: false, () => {
+  with_machine(() => {
     expect output("sound create 200 70") == ""
     new_manifest = read_file_bytes("sound/manifest")
     expect output("sound add 5,5 --steps 0")
@@ -477,7 +475,7 @@ const east = Spot { x: 6, y: 2 }
 
 // Runs a test's commands on a settled chart of three small tiles, with shoals at `west` and `east`.
 fn with_cove(scene: fn()) {
-  scenarios.run(main, autostart: false, () => {
+  with_machine(() => {
     main_host().run_function(() => chart.create("c", Tiling { width: 7, height: 3, tile_side: 3 }))
     _ = output("c add {west} {east}")
     scene()
@@ -608,9 +606,7 @@ test "whatever fails, compact changes no answer, and running it again finishes" 
 }
 
 test "whatever fails, a chart is created whole or not at all" with scenarios {
-  scenarios.run(main, autostart: false, () => check_all_or_nothing("c create 3 2", reads: [
-    "c status",
-  ]))
+  with_machine(() => check_all_or_nothing("c create 3 2", reads: ["c status"]))
 }
 
 // Each of these saves one change at most. One that saves more often lets a reader see its work in
@@ -686,6 +682,23 @@ fn files_of(folder: Str) -> List<List<u8>?> {
   }))
 }
 
+// Runs the test once for each of a command's file operations, of which there have to be fewer than
+// `limit`. The command is paused there while `meanwhile` runs, for `timeout` at the longest. The
+// second result is none in the runs where the command ended first.
+fn pause_anywhere<T>(
+  arguments: Str,
+  limit: Int,
+  timeout: Duration,
+  meanwhile: concurrent fn() -> T,
+) -> (CommandResult, T?) {
+  operation = each(1..=limit)
+  results =
+    sim.pause_at_file_operation(operation, timeout, () => run_command(arguments), _ => meanwhile())
+
+  if operation == limit { expect results.1 is none }  // So no operation was left out.
+  results
+}
+
 table AnyCommand | arguments: Str {
   create         | "create 2 2"
   add            | "add 2,1 --save-every 8"
@@ -700,8 +713,7 @@ test "whenever another chart takes its name, a command works on just one of the 
   set_time_limit(120s)
   command = each(AnyCommand.all)
   is_link = each(false, true)
-  operation = each(1..=100)
-  scenarios.run(main, autostart: false, () => {
+  with_machine(() => {
     // What the command does to each chart when nothing moves.
     for folder in ["first", "first_alone"] {
       main_host().run_function(() => io.make_folders("./{folder}"))
@@ -716,17 +728,13 @@ test "whenever another chart takes its name, a command works on just one of the 
       if is_link { file_details.make_symlink("first", "c") } else { io.rename("first", "c") }
     })
 
-    (outcome, swap) = sim.pause_at_file_operation(
-      operation,
-      1m,
-      () => run_command("c {command.arguments}"),
-      _ => main_host().run_function(() => {
+    (outcome, swap) = pause_anywhere("c {command.arguments}", limit: 100, timeout: 1m, () => {
+      main_host().run_function(() => {
         if is_link { io.remove("c") } else { io.rename("c", "first") }
         if is_link { file_details.make_symlink("second", "c") } else { io.rename("second", "c") }
-      }),
-    )
+      })
+    })
 
-    if operation == 100 { expect swap is none }  // So no operation was left out.
     if not is_link {
       rename("c", if swap is none { "first" } else { "second" })
     }
@@ -750,7 +758,7 @@ fn link_copy() {
 }
 
 test "editing a chart doesn't ruin a hard-linked copy" with scenarios {
-  scenarios.run(main, autostart: false, () => {
+  with_machine(() => {
     _ = output("c create 10 4")
     _ = output("c add 1,1")
     link_copy()
@@ -765,7 +773,7 @@ const writers: List<Text> = ["add 2,1 --save-every 4", "dredge 0,0", "settle", "
 test "while two folders share their tiles, only queries work, until one of them is deleted"
     with scenarios {
   (used, other) = each(("c", "copy"), ("copy", "c"))
-  scenarios.run(main, autostart: false, () => {
+  with_machine(() => {
     for folder in ["c", "alone"] { make_chart(folder, 4) }
     if each(false, true) {
       for folder in ["c", "alone"] { _ = output("{folder} settle") }
@@ -793,35 +801,27 @@ test "while two folders share their tiles, only queries work, until one of them 
 test "whenever a chart's files are linked or moved into another folder, a writer spares that one"
     with scenarios {
   set_time_limit(120s)
-  (writer, is_moved, operation) = (each(writers), each(false, true), each(1..=120))
-  scenarios.run(main, autostart: false, () => {
+  (writer, is_moved) = (each(writers), each(false, true))
+  with_machine(() => {
     make_chart("c", 4)
-    (_, link) = sim.pause_at_file_operation(
-      operation,
-      1m,
-      () => run_command("c {writer}"),
-      _ => {
-        link_copy()
-        if is_moved {
-          for name in ["manifest", "tiles"] {
-            main_host().run_function(() => io.remove("c/{name}"))
-          }
-        }
+    (_, link) = pause_anywhere("c {writer}", limit: 120, timeout: 1m, () => {
+      link_copy()
+      if is_moved {
+        for name in ["manifest", "tiles"] { main_host().run_function(() => io.remove("c/{name}")) }
+      }
 
-        for index, contents in files_of("copy") {
-          write_file("plain/{["manifest", "tiles"][index]}", contents else panic("it was linked"))
-        }
-      },
-    )
+      for index, contents in files_of("copy") {
+        write_file("plain/{["manifest", "tiles"][index]}", contents else panic("it was linked"))
+      }
+    })
 
-    if operation == 120 { expect link is none }  // So no operation was left out.
     if link is not none { expect output("copy show") == output("plain show") }
   })
 }
 
 test "two jobs that each create a chart and add to it both add" with scenarios {
   set_time_limit(120s)
-  scenarios.run(main, autostart: false, () => {
+  with_machine(() => {
     created = simulate(only: [], () => tasks.map(["1,1", "2,2"], spot => {
       outcome = run_command("bay create 5 5")
       expect output("bay add {spot}").starts_with("added 1 shoal\n")
@@ -839,21 +839,15 @@ const refusals: List<Text> = ["create 4 4", "add 9,9", "dredge 0,0 9,9", "at 9,9
 test "wherever a command is held up on its way to being refused, it makes no other fail"
     with scenarios {
   set_time_limit(120s)
-  (held_up, has_chart, operation) = (each(refusals), each(false, true), each(1..=40))
-  scenarios.run(main, autostart: false, () => {
+  (held_up, has_chart) = (each(refusals), each(false, true))
+  with_machine(() => {
     if has_chart { _ = output("c create 3 3") }
-    (first, second) = sim.pause_at_file_operation(
-      operation,
-      5s,
-      () => run_command("c {held_up}"),
-      _ => {
-        creation = run_command("c create 3 3")
-        for command in writers + ["add 1,1", "show"] { _ = output("c {command}") }
-        creation
-      },
-    )
+    (first, second) = pause_anywhere("c {held_up}", limit: 40, timeout: 5s, () => {
+      creation = run_command("c create 3 3")
+      for command in writers + ["add 1,1", "show"] { _ = output("c {command}") }
+      creation
+    })
 
-    if operation == 40 { expect second is none }  // So no operation was left out.
     creation = second else return
     expect [first, creation].count(outcome => outcome.exit_code == 0) == Int(not has_chart)
     expect creation.exit_code == 0 or creation == failure(1, `"c/manifest": it already exists`)
@@ -905,7 +899,7 @@ test "after any history, show reads at most a few times the tiles that it would 
 }
 
 test "a refused create leaves an unsettled chart to be drawn as it was" with scenarios {
-  scenarios.run(main, autostart: false, () => {
+  with_machine(() => {
     expect output("pool create 7 3") == ""
     expect output("pool add 1,1") == "added 1 shoal\ntook 21 steps, settled\n"
     expect output("pool add 6,0 --steps 0")
@@ -916,7 +910,7 @@ test "a refused create leaves an unsettled chart to be drawn as it was" with sce
 }
 
 test "a dredging that's stopped partway marks just the answers that it may change" with scenarios {
-  scenarios.run(main, autostart: false, () => {
+  with_machine(() => {
     write_file("survey", "2,1\r\n\n9,0\n")
     expect output("reach create 12 5") == ""
     expect output("reach add 10,0:9,0 --from survey --from -", input: " 6,4 \n2,1\n")
