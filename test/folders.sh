@@ -1,13 +1,7 @@
 #!/bin/sh
 # Moves and copies charts' folders under the built program, on a real disk.
 set -eu
-
-expect_output() {
-  expected=$1
-  shift
-  actual=$("$PROGRAM" "$@")
-  [ "$actual" = "$expected" ] || { echo "$*: expected '$expected', but got '$actual'"; exit 1; }
-}
+. "$(dirname "$0")/helpers.sh"
 
 # Starts an add that takes about a second, and suspends it once its waves are under way.
 start_adding() {

@@ -1,13 +1,7 @@
 #!/bin/sh
 # Runs the built program, $PROGRAM, on real files.
 set -eu
-
-expect_output() {
-  expected=$1
-  shift
-  actual=$("$PROGRAM" "$@")
-  [ "$actual" = "$expected" ] || { echo "$*: expected '$expected', but got '$actual'"; exit 1; }
-}
+. "$(dirname "$0")/helpers.sh"
 
 expect_output '' bay create 200 100
 expect_output 'added 1 shoal
