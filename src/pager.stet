@@ -13,22 +13,19 @@
 //
 // The folder is opened once, and its files are only reached through that. So if it's moved or
 // replaced, a Pager stays with the one that it began on.
-import bytes { Bytes }
 import crc
 import file_details
 import io
 import lru
+import ./pager/manifests { Manifest, PageSize, Slot, Stored }
 
 // Slots start at multiples of this, so that a torn write can't reach the slot next to it.
 const disk_block_size = 4096
-const magic = "shoal chart\n"
 
 // How long `compact` keeps other writers waiting while it waits for readers.
 const patience = 1s
 
-pub type PageSize = Int where 1 <= it <= 1 << 24
 pub type CachePages = Int where it >= 1
-type Slot = Int where 0 <= it < 1 << 32
 
 pub type Damaged = manifest | page(Int)
 
@@ -55,33 +52,7 @@ pub SharedTiles is Shown {
   }
 }
 
-data Stored { slot: Slot, checksum: u32 }
-
-data Manifest {
-  page_size: PageSize,
-  pages: Map<Int, Stored>,
-  root: List<u8>,
-  // How many slots `tiles` had when it was last synced, less any that `compact` has given up. Older
-  // charts don't say.
-  synced_slots: Size? = none,
-}
-
-Manifest is Bytes { is_saved = true }
-
-fn Manifest.sealed(self) -> List<u8> {
-  var sealed = concat([magic, bytes.encode(self)])
-  sealed.put_le32(crc.crc32c(0, sealed))
-  sealed
-}
-
-fn Manifest.unseal(sealed: [u8]) -> Manifest? {
-  checksum = try sealed.le32(sealed.size - 4)
-  body = sealed[..sealed.size - 4]
-  if crc.crc32c(0, body) != checksum { return none }
-  bytes.try_decode<Manifest>(try body.strip_prefix(magic))
-}
-
-fn Manifest.load(folder: io.Folder) -> Manifest {
+fn load_manifest(folder: io.Folder) -> Manifest {
   sealed = folder.read("manifest")
 
   // A writer that was killed may have replaced the manifest without making that durable. A power
@@ -166,7 +137,7 @@ pub fn Pager.open_to_read(path: Path, cache_pages: CachePages) -> Pager {
   // The lock has to come before the manifest is read.
   file = folder.open("tiles")
   file.lock(shared: true)
-  manifest = Manifest.load(folder)
+  manifest = load_manifest(folder)
   Pager {
     folder,
     file,
@@ -185,7 +156,7 @@ pub fn Pager.open_to_write(path: Path, cache_pages: CachePages) -> Pager {
 
 fn Pager.take_turn(take folder: io.Folder, cache_pages: CachePages) -> Pager {
   writer_lock = folder.lock()
-  manifest = Manifest.load(folder)
+  manifest = load_manifest(folder)
   file = folder.open_to_write("tiles", create: false)
   var pager = Pager {
     folder,
