@@ -9,7 +9,8 @@ import ./exactness
 import ./geometry { Area, Spot }
 import ./locality { has_margin, is_piece_of, with_piece }
 import ./pages { Edge, edges_among, has_other_cells, read_cells, write_cells }
-import ./pager { Contents, Damaged, Pager, Usage }
+import ./pager { Contents, Pager, Usage }
+import ./pager/chart_files { Damaged }
 import ./soundness { is_sound, steps }
 import ./stepping { leads_to }
 import ./tiling { Piece, Tiling, cell_in, stored_cell }

@@ -6,17 +6,10 @@
 // A page that has changed goes to a slot that the manifest doesn't name, and a commit replaces the
 // manifest. So a crash leaves the last commit untouched. The next writer only has to cut off any
 // slots that were added after it.
-//
-// Writers take turns, by a lock on the folder. A reader keeps the commit that it opened, and holds
-// a shared lock on `tiles`, which only stops writers from reusing slots. Neither waits for the
-// other, except that `compact` waits for readers, since it can't do without those slots.
-//
-// The folder is opened once, and its files are only reached through that. So if it's moved or
-// replaced, a Pager stays with the one that it began on.
 import crc
-import file_details
 import io
 import lru
+import ./pager/chart_files { ChartFiles, Damaged }
 import ./pager/manifests { Manifest, PageSize, Slot, Stored }
 
 // Slots start at multiples of this, so that a torn write can't reach the slot next to it.
@@ -26,54 +19,6 @@ const disk_block_size = 4096
 const patience = 1s
 
 pub type CachePages = Int where it >= 1
-
-pub type Damaged = manifest | page(Int)
-
-pub Damaged is Shown {
-  fn text(self) -> LogLine {
-    match self {
-      :manifest => "the chart's manifest is damaged"
-      :page(number) => "tile {number} of the chart is damaged"
-    }
-  }
-}
-
-pub data NoChart {}
-
-pub NoChart is Shown {
-  fn text(self) -> LogLine { "there's no chart there (make one with create)" }
-}
-
-pub data SharedTiles {}
-
-pub SharedTiles is Shown {
-  fn text(self) -> LogLine {
-    "the chart shares its tiles with another folder through a hard link, so a change would ruin that one (a plain copy, made with cp -r, will work)"
-  }
-}
-
-fn load_manifest(folder: io.Folder) -> Manifest {
-  sealed = folder.read("manifest")
-
-  // A writer that was killed may have replaced the manifest without making that durable. A power
-  // cut could then take back what a reader has answered, or bring back slots that a writer has
-  // reused.
-  folder.sync()
-  Manifest.unseal(sealed) else fail Damaged.manifest
-}
-
-fn open_chart_folder(path: Path, to_edit: Bool) -> io.Folder {
-  folder = (if to_edit {
-    io.Folder.open_to_edit(path)
-  } else {
-    io.Folder.open_to_read(path)
-  }) catch io.Error { reason: :missing | :not_folder, .. } {
-    fail NoChart {}
-  }
-
-  if not folder.exists("manifest") { fail NoChart {} }
-  folder
-}
 
 data Page { contents: List<u8>, is_dirty: Bool }
 
@@ -87,9 +32,7 @@ pub spec fn Contents.page(self, number: Int) -> [u8] {
 // Once a writer's call has failed, drop the Pager. The files still hold a whole commit. A reader
 // may go on to other pages.
 pub type Pager {
-  folder: io.Folder,
-  file: io.File,
-  writer_lock: io.Lock?,
+  files: ChartFiles,
   manifest: Manifest,
   cache: lru.Lru<Int, Page>,
   cache_pages: CachePages,
@@ -111,71 +54,38 @@ pub type Pager {
 
 // Fails with `exists`, and changes nothing, if the folder has any part of a chart.
 pub fn create(path: Path, page_size: PageSize, root: [u8]) {
-  io.make_folders(path)
-  folder = io.Folder.open_to_edit(path)
-
-  // The first look saves waiting for a writer, and the second finds a chart that was made
-  // meanwhile.
-  check_has_no_manifest(folder)
-  _turn = folder.lock()
-  check_has_no_manifest(folder)
-  file = folder.open_to_write("tiles")
-
-  // An empty one is what an interrupted `create` leaves.
-  if file.size() > 0 { fail file.error(:exists) }
-  manifest = Manifest { page_size, pages: Map(), root: copy root, synced_slots: 0 }
-  folder.save_new("manifest", manifest.sealed())
-}
-
-fn check_has_no_manifest(folder: io.Folder) {
-  if folder.exists("manifest") { fail folder.error("manifest", :exists) }
+  chart_files.create(path, Manifest { page_size, pages: Map(), root: copy root, synced_slots: 0 })
 }
 
 pub fn Pager.open_to_read(path: Path, cache_pages: CachePages) -> Pager {
-  folder = open_chart_folder(path, to_edit: false)
-
-  // The lock has to come before the manifest is read.
-  file = folder.open("tiles")
-  file.lock(shared: true)
-  manifest = load_manifest(folder)
-  Pager {
-    folder,
-    file,
-    writer_lock: none,
-    contents: proof_only(Contents { page_size: manifest.page_size, pages: SpecMap() }),
-    manifest,
-    cache: lru.Lru.new(cache_pages, 0),
-    cache_pages,
-  }
+  (files, manifest) = ChartFiles.open_to_read(path)
+  Pager.new(files, manifest, cache_pages)
 }
 
 // Waits for any other writer to finish.
 pub fn Pager.open_to_write(path: Path, cache_pages: CachePages) -> Pager {
-  Pager.take_turn(open_chart_folder(path, to_edit: true), cache_pages)
+  (files, manifest) = ChartFiles.open_to_write(path)
+  var pager = Pager.new(files, manifest, cache_pages)
+  pager.find_free_slots()
+  pager
 }
 
-fn Pager.take_turn(take folder: io.Folder, cache_pages: CachePages) -> Pager {
-  writer_lock = folder.lock()
-  manifest = load_manifest(folder)
-  file = folder.open_to_write("tiles", create: false)
-  var pager = Pager {
-    folder,
-    file,
-    writer_lock,
+fn Pager.new(take files: ChartFiles, take manifest: Manifest, cache_pages: CachePages) -> Pager {
+  Pager {
+    files,
     contents: proof_only(Contents { page_size: manifest.page_size, pages: SpecMap() }),
     manifest,
     cache: lru.Lru.new(cache_pages, 0),
     cache_pages,
   }
-
-  pager.check_tiles_are_ours()
-  pager.cut_off_unsynced_slots()
-  pager.retire_unused_slots()
-  pager.free_retired_slots()
-  pager
 }
 
-fn Pager.end_turn(take self) -> io.Folder { take @folder }
+// A writer does this at the start of its turn.
+fn Pager.find_free_slots(edit self) {
+  @cut_off_unsynced_slots()
+  @retire_unused_slots()
+  @free_retired_slots()
+}
 
 pub fn Pager.root(self) -> [u8] { @manifest.root }
 pub fn Pager.page_size(self) -> PageSize { @manifest.page_size }
@@ -187,7 +97,7 @@ pub fn Pager.read_page<T: Owned, E>(edit self, number: Int, look: fn([u8]) -> T 
 }
 
 pub fn Pager.edit_page(edit self, number: Int, change: fn(edit [u8])) {
-  require @writer_lock is not none
+  require @files.is_writer()
 
   index = @hand_out(number)
   edit page = @cache.value(index)
@@ -214,7 +124,7 @@ fn Pager.hand_out(edit self, number: Int) -> Int {
 
 // Makes every edit so far durable, together with a new root.
 pub fn Pager.commit(edit self, take root: List<u8>) {
-  require @writer_lock is not none
+  require @files.is_writer()
 
   // The manifest is only replaced once the pages that it names are on the disk.
   claim before io.Folder.save(_, _, _) { io.File.sync returned _ }
@@ -235,11 +145,9 @@ pub fn Pager.commit(edit self, take root: List<u8>) {
     _ = @cache.put(number, Page { ..page, is_dirty: false }, 0)
   }
 
-  @file.sync()
-  @check_tiles_are_ours()
   @manifest.synced_slots = @slot_count
   @manifest.root = root
-  @folder.save("manifest", @manifest.sealed())
+  @files.save(@manifest)
 
   @moved.clear()
   @retired.append(replace(edit @left_behind, []))
@@ -253,13 +161,12 @@ pub data Usage { pages: Size, bytes: Size }
 pub fn Pager.compact(take self) -> Usage {
   var pager = self
   while not pager.try_compact() {
-    // A reader may stay for good, so wait for it without keeping other writers out.
-    folder = pager.end_turn()
-    folder.open_to_write("tiles", create: false).lock()
-    pager = Pager.take_turn(folder, 1)
+    (files, manifest) = (take pager.files).wait_out_of_turn()
+    pager = Pager.new(files, manifest, 1)
+    pager.find_free_slots()
   }
 
-  Usage { pages: pager.manifest.pages.size, bytes: pager.file.size() }
+  Usage { pages: pager.manifest.pages.size, bytes: pager.files.tiles.size() }
 }
 
 // Returns false if a reader was in the way. Each stage ends in a commit, and only the next one uses
@@ -289,7 +196,7 @@ fn Pager.try_compact(edit self) -> Bool {
   @slot_count = needed
   @commit(@root())
   @cut_off_unsynced_slots()
-  @file.sync()
+  @files.tiles.sync()
   true
 }
 
@@ -325,14 +232,6 @@ fn Pager.outwait_readers(edit self) -> Bool {
   @retired.is_empty()
 }
 
-// Another folder's manifest may need any slot of a file that it has too. A link or a move can come
-// at any time, so this is checked again before each commit, and before any slots are freed.
-fn Pager.check_tiles_are_ours(self) {
-  if file_details.metadata_of(@file).links > 1 { fail SharedTiles {} }
-  named = @folder.stat("tiles") else fail @file.error(:missing)
-  if not named.is_same_file(@file.stat()) { fail @file.error(:changed) }
-}
-
 fn Pager.slot_size(self) -> Int { @page_size().round_up(disk_block_size) }
 
 // Space that a file gained in a sync that failed stays lost, even if it's written and synced again,
@@ -341,11 +240,11 @@ fn Pager.slot_size(self) -> Int { @page_size().round_up(disk_block_size) }
 fn Pager.cut_off_unsynced_slots(self) {
   synced_slots = @manifest.synced_slots else return
   synced_size = synced_slots * @slot_size()
-  if @file.size() > synced_size { @file.resize(synced_size) }
+  if @files.tiles.size() > synced_size { @files.tiles.resize(synced_size) }
 }
 
 fn Pager.retire_unused_slots(edit self) {
-  file_size = @file.size()
+  file_size = @files.tiles.size()
   @slot_count = file_size.ceil_div(@slot_size())
   var is_used = List.filled(@slot_count, false)
   for number, stored in @manifest.pages {
@@ -360,9 +259,8 @@ fn Pager.retire_unused_slots(edit self) {
 
 // If there's no reader now, then every later one will see the last commit or a newer one.
 fn Pager.free_retired_slots(edit self, wait: Duration = 0s) {
-  @file.lock(wait: wait) catch io.Error { reason: :busy, .. } { return }
-  @file.unlock()
-  @check_tiles_are_ours()
+  if not @files.finds_no_readers(wait) { return }
+  @files.check_tiles_are_ours()
   @free.append(replace(edit @retired, []))
 }
 
@@ -380,7 +278,7 @@ fn Pager.cached(edit self, number: Int) -> Int {
 
 fn Pager.read(self, number: Int) -> List<u8> {
   stored = @manifest.pages.get(number) else return List.filled(@page_size(), u8(0))
-  found = @file.read_exact(stored.slot * @slot_size(), @page_size())
+  found = @files.tiles.read_exact(stored.slot * @slot_size(), @page_size())
   contents = found else fail Damaged.page(number)
   if crc.crc32c(0, contents) != stored.checksum { fail Damaged.page(number) }
   contents
@@ -388,7 +286,7 @@ fn Pager.read(self, number: Int) -> List<u8> {
 
 fn Pager.write(edit self, number: Int, contents: [u8]) {
   slot = @slot_to_write(number)
-  @file.write_at(slot * @slot_size(), contents)
+  @files.tiles.write_at(slot * @slot_size(), contents)
   @manifest.pages[number] = Stored { slot, checksum: crc.crc32c(0, contents) }
 }
 

@@ -292,7 +292,7 @@ test "compacting waits for a reader, and meanwhile holds up no other reader or w
         expect saved_fillings() == [0, 2, 0, 3]
         write_each([4, 0, 0, 5])
         expect reader.fillings() == [1, 1, 1, 1]
-        reader.file.unlock()
+        reader.files.tiles.unlock()
       },
       () => compact("c"),
     ),

@@ -8,7 +8,7 @@ import ./chart { Chart }
 import ./exactness { is_out_of_reach }
 import ./geometry { Area, Coordinate, Spot }
 import ./levels { Level, Levels, calm }
-import ./pager { Damaged }
+import ./pager/chart_files { Damaged }
 import ./pages { Edge }
 import ./soundings { Sounding, answer_at, nearest_to, sound, sounding_at }
 import ./soundness { steps }
