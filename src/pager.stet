@@ -10,7 +10,8 @@ import crc
 import io
 import lru
 import ./pager/chart_files { ChartFiles, Damaged }
-import ./pager/manifests { Manifest, PageSize, Slot, Stored }
+import ./pager/manifests { Manifest, PageSize, Stored }
+import ./pager/slots { Slots }
 
 // Slots start at multiples of this, so that a torn write can't reach the slot next to it.
 const disk_block_size = 4096
@@ -36,14 +37,7 @@ pub type Pager {
   manifest: Manifest,
   cache: lru.Lru<Int, Page>,
   cache_pages: CachePages,
-  // Pages that have been given a new slot since the last commit, and can be written there again.
-  moved: Set<Int> = Set(),
-  // The slots that those pages left, which the last commit still needs.
-  left_behind: List<Slot> = [],
-  // Slots that the last commit doesn't need, but that a reader of an older one may.
-  retired: List<Slot> = [],
-  free: List<Slot> = [],
-  slot_count: Size = 0,
+  slots: Slots,
   // What the pages ought to hold, after the edits so far. No proof can know what's in a file, so
   // this starts blank. But claims are proved for every value of it, including the true one.
   pub readonly contents: ProofOnly<Contents>,
@@ -77,6 +71,7 @@ fn Pager.new(take files: ChartFiles, take manifest: Manifest, cache_pages: Cache
     manifest,
     cache: lru.Lru.new(cache_pages, 0),
     cache_pages,
+    slots: Slots.new(),
   }
 }
 
@@ -145,12 +140,11 @@ pub fn Pager.commit(edit self, take root: List<u8>) {
     _ = @cache.put(number, Page { ..page, is_dirty: false }, 0)
   }
 
-  @manifest.synced_slots = @slot_count
+  @manifest.synced_slots = @slots.count
   @manifest.root = root
   @files.save(@manifest)
 
-  @moved.clear()
-  @retired.append(replace(edit @left_behind, []))
+  @slots.note_commit()
   @free_retired_slots()
 }
 
@@ -183,7 +177,7 @@ fn Pager.try_compact(edit self) -> Bool {
   @drop_blank_pages()
   @commit(@root())
   needed = @manifest.pages.size
-  if @slot_count == needed { return true }
+  if @slots.count == needed { return true }
 
   if not @outwait_readers() { return false }
   @move_pages_below(needed)
@@ -192,8 +186,7 @@ fn Pager.try_compact(edit self) -> Bool {
   // The manifest gives up the slots before the file does. If it counted more than the file has, a
   // later writer wouldn't cut off those that a failed sync had spoiled.
   if not @outwait_readers() { return false }
-  @free.clear()
-  @slot_count = needed
+  @slots.shrink_to(needed)
   @commit(@root())
   @cut_off_unsynced_slots()
   @files.tiles.sync()
@@ -212,7 +205,7 @@ fn Pager.drop_blank_pages(edit self) {
   for number, stored in copy @manifest.pages {
     if @read(number).all(byte => byte == 0) {
       _ = @manifest.pages.swap_remove(number)
-      @left_behind.push(stored.slot)
+      @slots.leave(stored.slot)
     }
   }
 }
@@ -220,7 +213,7 @@ fn Pager.drop_blank_pages(edit self) {
 fn Pager.move_pages_below(edit self, end: Size) {
   claim before Pager.write(_, number, contents) { Pager.read(_, number) returned contents }
 
-  @free.retain(slot => slot < end)
+  @slots.stop_using_from(end)
   for number, stored in copy @manifest.pages {
     if stored.slot >= end { @write(number, @read(number)) }
   }
@@ -228,8 +221,8 @@ fn Pager.move_pages_below(edit self, end: Size) {
 
 // Returns whether every slot that the last commit doesn't need is now free.
 fn Pager.outwait_readers(edit self) -> Bool {
-  if not @retired.is_empty() { @free_retired_slots(wait: patience) }
-  @retired.is_empty()
+  if @slots.has_retired() { @free_retired_slots(wait: patience) }
+  not @slots.has_retired()
 }
 
 fn Pager.slot_size(self) -> Int { @page_size().round_up(disk_block_size) }
@@ -245,23 +238,18 @@ fn Pager.cut_off_unsynced_slots(self) {
 
 fn Pager.retire_unused_slots(edit self) {
   file_size = @files.tiles.size()
-  @slot_count = file_size.ceil_div(@slot_size())
-  var is_used = List.filled(@slot_count, false)
   for number, stored in @manifest.pages {
     if stored.slot * @slot_size() + @page_size() > file_size { fail Damaged.page(number) }
-    is_used[stored.slot] = true
   }
 
-  for slot in reverse 0..@slot_count {
-    if not is_used[slot] { @retired.push(slot) }
-  }
+  @slots = Slots.of(file_size.ceil_div(@slot_size()), @manifest)
 }
 
 // If there's no reader now, then every later one will see the last commit or a newer one.
 fn Pager.free_retired_slots(edit self, wait: Duration = 0s) {
   if not @files.finds_no_readers(wait) { return }
   @files.check_tiles_are_ours()
-  @free.append(replace(edit @retired, []))
+  @slots.free_retired()
 }
 
 // Brings a page into the cache, and returns its index there.
@@ -285,19 +273,7 @@ fn Pager.read(self, number: Int) -> List<u8> {
 }
 
 fn Pager.write(edit self, number: Int, contents: [u8]) {
-  slot = @slot_to_write(number)
+  slot = @slots.choose(number, @manifest.pages.get(number)?.slot)
   @files.tiles.write_at(slot * @slot_size(), contents)
   @manifest.pages[number] = Stored { slot, checksum: crc.crc32c(0, contents) }
-}
-
-fn Pager.slot_to_write(edit self, number: Int) -> Slot {
-  if @manifest.pages.get(number) is some(stored) {
-    if @moved.has(number) { return stored.slot }
-    @left_behind.push(stored.slot)
-  }
-
-  _ = @moved.add(number)
-  if @free.pop() is some(slot) { return slot }
-  @slot_count += 1
-  @slot_count - 1
 }
