@@ -5,7 +5,8 @@ import io
 import ./chart { Chart, OffChart }
 import ./edits { Change }
 import ./geometry { Area, Spot }
-import ./pager { CachePages, Pager }
+import ./pager { Pager }
+import ./pager/caches { CachePages }
 import ./pager/chart_files { Damaged, NoChart, SharedTiles }
 import ./plans { LeastClearance }
 import ./reports

@@ -1,5 +1,7 @@
 import system { FakeDisk }
 import tasks
+import ./pager/chart_files { Damaged }
+import ./pager/stores { disk_block_size }
 
 with Fs, Disk, FileInfo, FileControl = FakeDisk.new()
 
@@ -113,7 +115,7 @@ test "a reader doesn't wait for a writer, and keeps slots past the last that's i
   // These go back to the first four slots, which were free before the reader came.
   for number in 0..4 { writer.fill(number, 3) }
   writer.commit([3])
-  expect every _, stored in writer.manifest.pages { stored.slot < 4 }
+  expect every _, stored in writer.store.manifest.pages { stored.slot < 4 }
   _ = take writer
 
   write_all(4)
@@ -273,7 +275,7 @@ test "a power cut while compacting loses nothing, and compacting again finishes"
 test "compacting reports a damaged page, even a blank one, and changes nothing" {
   create_sparse()
   number = each(0..4)
-  slot = Pager.open_to_read("c", 1).manifest.pages[number].slot
+  slot = Pager.open_to_read("c", 1).store.manifest.pages[number].slot
   Fs.files["c/tiles"][slot * disk_block_size] ^= 2
   before = copy Fs.files
   expect compact("c") fails Damaged.page(number)
@@ -292,7 +294,7 @@ test "compacting waits for a reader, and meanwhile holds up no other reader or w
         expect saved_fillings() == [0, 2, 0, 3]
         write_each([4, 0, 0, 5])
         expect reader.fillings() == [1, 1, 1, 1]
-        reader.files.tiles.unlock()
+        reader.store.files.tiles.unlock()
       },
       () => compact("c"),
     ),
