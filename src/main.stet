@@ -29,8 +29,10 @@ Options is cli.Cli {
 
 type Command =
   | create(width: Side, height: Side)  // make a chart of open water
-  | add(areas: List<Area>, EditOptions)  // make each X,Y or X,Y:X,Y shallow, and settle
-  | dredge(areas: List<Area>, EditOptions)  // make each X,Y or X,Y:X,Y deep, and settle
+  // make each X,Y or X,Y:X,Y shallow, and settle
+  | add(areas: List<Area>, EditOptions, WorkOptions)
+  // make each X,Y or X,Y:X,Y deep, and settle
+  | dredge(areas: List<Area>, EditOptions, WorkOptions)
   | settle(WorkOptions)  // finish the waves that are under way
   | compact  // give back the space that the chart doesn't use
   | status  // print the chart's size, and any work that's pending
@@ -52,9 +54,7 @@ data WorkOptions {
 }
 
 data EditOptions {
-  from: List<cli.FileOrDash>,                      // a file of more areas, one on each line
-  steps: Size?,                                    // stop after this many steps of the waves
-  save_every: SaveInterval = usual_save_interval,  // save after this many steps
+  from: List<cli.FileOrDash>,  // a file of more areas, one on each line
 }
 
 data PlanOptions {
@@ -63,6 +63,12 @@ data PlanOptions {
 }
 
 PlanOptions is cli.Cli { clearance as "--clearance N", avoid as "--avoid AREA" }
+
+// Where a command's chart is, and how much of it to keep in memory.
+data ChartSource { folder: Path, cache: CachePages }
+
+fn ChartSource.open_to_read(self) -> Chart { Chart.of(Pager.open_to_read(@folder, @cache)) }
+fn ChartSource.open_to_write(self) -> Chart { Chart.of(Pager.open_to_write(@folder, @cache)) }
 
 // Some stage has no route, as its own line has already said.
 data NoRoute {}
@@ -115,11 +121,11 @@ fn run_waves(edit sea: Chart, max_steps: Size?, save_every: SaveInterval) {
 }
 
 fn edit_chart(
-  folder: Path,
-  cache: CachePages,
+  source: ChartSource,
   change: Change,
   named: [Area],
   options: EditOptions,
+  work: WorkOptions,
 ) {
   // A change is never reported until it has been saved.
   claim before say(_) {
@@ -127,14 +133,39 @@ fn edit_chart(
   }
 
   listed = options.from.flat_map(read_areas)
-  var sea = Chart.of(Pager.open_to_write(folder, cache))
+  var sea = source.open_to_write()
   changed = sea.apply(change, named + listed)
   sea.save()
   say("{if change is :add { "added" } else { "dredged" }} {changed.with_noun("shoal", "shoals")}")
-  run_waves(edit sea, options.steps, options.save_every)
+  run_waves(edit sea, work.steps, work.save_every)
 }
 
-fn show(take sea: Chart, named: Area?) {
+fn settle(source: ChartSource, work: WorkOptions) {
+  var sea = source.open_to_write()
+  run_waves(edit sea, work.steps, work.save_every)
+}
+
+fn compact(source: ChartSource) { say(reports.compacted(chart.compact(source.folder))) }
+
+fn print_status(source: ChartSource) { say(reports.status(source.open_to_read().header)) }
+
+fn sound_spots(source: ChartSource, spots: Spots) {
+  var sea = source.open_to_read()
+  for spot in spots { sea.check_has(spot) }
+
+  // One at a time, since spots that are far apart would share a search of all that's between.
+  for spot in spots {
+    say(reports.sounding(spot, soundings.sound(edit sea, [spot])[0]))
+  }
+}
+
+fn check_route(source: ChartSource, waypoints: Spots) {
+  var sea = source.open_to_read()
+  say(reports.clearance(routes.clearance(edit sea, waypoints)))
+}
+
+fn show(source: ChartSource, named: Area?) {
+  sea = source.open_to_read()
   area = named else sea.header.tiling.bounds()
   var sounder = Sounder.of(sea, area)
   for y in area.top..=area.bottom {
@@ -143,7 +174,8 @@ fn show(take sea: Chart, named: Area?) {
   }
 }
 
-fn plan_trip(take sea: Chart, stops: Stops, options: PlanOptions) {
+fn plan_trip(source: ChartSource, stops: Stops, options: PlanOptions) {
+  sea = source.open_to_read()
   for stop in stops { sea.check_has(stop) }
 
   var waters = Waters.of(sea, options.avoid), has_every_route = true
@@ -157,7 +189,7 @@ fn plan_trip(take sea: Chart, stops: Stops, options: PlanOptions) {
   if not has_every_route { fail NoRoute {} }
 }
 
-fn run(folder: Path, cache: CachePages, command: Command) {
+fn run(source: ChartSource, command: Command) {
   // The folder's name may come to mean another chart, so a command opens it just once, and
   // reaches the chart's files only through the folder that it opened.
   claim io.Folder.open_to_read.calls.size + io.Folder.open_to_edit.calls.size <= 1
@@ -193,47 +225,34 @@ fn run(folder: Path, cache: CachePages, command: Command) {
 
   // A query never changes the chart.
   claim if command is :status | :at(_) | :route(_) | :plan(_, _) | :show(_) {
-    Pager.edit_page never called and Pager.commit never called
+    Pager.edit_page never called and Pager.commit never called and io.Folder.save never called
   }
 
   // Compacting changes no cell, and doesn't move the waves on.
   claim if command is :compact { Pager.edit_page never called and Chart.advance never called }
 
   match command {
-    :create(width, height) => chart.create(folder, Tiling { width, height })
-    :add(areas, options) => edit_chart(folder, cache, :add, areas, options)
-    :dredge(areas, options) => edit_chart(folder, cache, :dredge, areas, options)
-    :settle(options) => {
-      var sea = Chart.of(Pager.open_to_write(folder, cache))
-      run_waves(edit sea, options.steps, options.save_every)
-    }
-    :compact => say(reports.compacted(chart.compact(folder)))
-    :status => say(reports.status(Chart.of(Pager.open_to_read(folder, cache)).header))
-    :route(waypoints) => {
-      var sea = Chart.of(Pager.open_to_read(folder, cache))
-      say(reports.clearance(routes.clearance(edit sea, waypoints)))
-    }
-    :plan(stops, options) => plan_trip(Chart.of(Pager.open_to_read(folder, cache)), stops, options)
-    :show(area) => show(Chart.of(Pager.open_to_read(folder, cache)), area)
-    :at(spots) => {
-      var sea = Chart.of(Pager.open_to_read(folder, cache))
-      for spot in spots { sea.check_has(spot) }
-
-      // One at a time, since spots that are far apart would share a search of all that's between.
-      for spot in spots {
-        say(reports.sounding(spot, soundings.sound(edit sea, [spot])[0]))
-      }
-    }
+    :create(width, height) => chart.create(source.folder, Tiling { width, height })
+    :add(areas, options, work) => edit_chart(source, :add, areas, options, work)
+    :dredge(areas, options, work) => edit_chart(source, :dredge, areas, options, work)
+    :settle(work) => settle(source, work)
+    :compact => compact(source)
+    :status => print_status(source)
+    :at(spots) => sound_spots(source, spots)
+    :route(waypoints) => check_route(source, waypoints)
+    :plan(stops, options) => plan_trip(source, stops, options)
+    :show(area) => show(source, area)
   }
 }
 
 fn main() -> u8 {
   options = cli.read<Options>("shoal") catch e { return cli.report(e) }
-  if options.command is :add([], edits) | :dredge([], edits) and edits.from.is_empty() {
+  if options.command is :add([], edits, _) | :dredge([], edits, _) and edits.from.is_empty() {
     return cli.report(cli.invalid("shoal", "name an area, or a file of them with --from"))
   }
 
-  run(options.chart.path(), options.cache, options.command) catch failure {
+  source = ChartSource { folder: options.chart.path(), cache: options.cache }
+  run(source, options.command) catch failure {
     return match failure {
       io.Error(e) => io.report(1, "shoal: {e}")
       NoChart(e) => io.report(1, "shoal: {e}")

@@ -50,4 +50,6 @@ pub fn pause_anywhere<T>(
 }
 
 // For a test that counts the disk's calls, which a simulated machine hides.
-pub fn show_directly(folder: Path, cache: CachePages) { run(folder, cache, :show(none)) }
+pub fn show_directly(folder: Path, cache: CachePages) {
+  run(ChartSource { folder, cache }, :show(none))
+}
