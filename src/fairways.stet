@@ -77,15 +77,6 @@ pub spec fn is_safe(whole: Patch, avoided: [Area], waypoints: [Spot]) -> Bool {
   }
 }
 
-pub proof fn a_route_in_a_fairway_is_safe(way: Fairway, from: Spot, to: Spot, waypoints: [Spot]) {
-  require way.has_route(from, to, waypoints), way.kept >= 1
-  claim is_safe(way.whole, way.avoided, waypoints)
-
-  prove every cell: Spot {
-    if is_on_route(waypoints, cell) { way.has(cell) }
-  }
-}
-
 // This is the tightest spot that `route` finds.
 pub spec fn is_tightest_of(whole: Patch, waypoints: [Spot], found: Tightest?) -> Bool {
   is_tightest(whole, route_cells(waypoints), route_cells(waypoints).size, found)

@@ -3,7 +3,7 @@
 // A leg touches a chain of neighboring cells that's just as long as it is, and each step of such a
 // chain is a leg. So the best chain of cells is as wide and as short as the best route.
 import ./coasts { are_joined }
-import ./fairways { Fairway, goes_by_the_shoals, is_safe, is_tightest_of, is_widest, width_of }
+import ./fairways { Fairway, goes_by_the_shoals, is_safe, is_tightest_of, is_widest }
 import ./geometry { Area, Spot }
 import ./routes { Clearance, Waypoints }
 import ./sights { is_clear, straighten }

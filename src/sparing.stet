@@ -4,7 +4,7 @@ import ./cells { Cell }
 import ./exactness { gives, is_settled }
 import ./geometry { Area, Spot }
 import ./soundness { is_sound, is_supported_in }
-import ./stepping { a_step_keeps_soundness, is_step, leads_to }
+import ./stepping { is_step, leads_to }
 import ./waves { Patch }
 
 // Any number of shoals have been dredged, and their waves haven't moved yet.

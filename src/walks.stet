@@ -79,11 +79,6 @@ pub proof fn joined_through(way: Fairway, a: Spot, middle: Spot, b: Spot) {
   }
 }
 
-pub proof fn a_spot_joins_itself(way: Fairway, spot: Spot) {
-  require way.has(spot)
-  claim joins(way, spot, spot)
-}
-
 pub proof fn joined_both_ways(way: Fairway, a: Spot, b: Spot) {
   require joins(way, a, b)
   claim joins(way, b, a) and way.has(a) and way.has(b)
