@@ -25,7 +25,7 @@ test "a wave that crosses tiles changes only the cells that it improves or inval
     if is_dredged { cell.nearest == spot } else { steps_between(spot, other) < cell.distance }
   })
 
-  _ = sea.apply(if is_dredged { :dredge } else { :add }, [Area.between(spot, spot)])
+  _ = sea.apply(if is_dredged { :dredge } else { :add }, [Area.of(spot)])
   steps = settle(edit sea)
   after = sea.load(harbor)
   expect harbor.spots().filter(other => after.at(other) != before.at(other)) == affected
@@ -38,7 +38,7 @@ test "on tiles of one cell, the waves of many new shoals step each cell once" (
   others: List<HarborSpot>,
 ) {
   var (sea, _) = play(1, [])
-  _ = sea.apply(:add, ([first] + others).map(spot => Area.between(spot, spot)))
+  _ = sea.apply(:add, ([first] + others).map(Area.of))
   expect settle(edit sea) == harbor.spots().size
 }
 
@@ -46,7 +46,7 @@ test "a small wave writes only its own tile" {
   var (sea, _) = play(4, [:add(Spot { x: 2, y: 1 }), :add(Spot { x: 0, y: 2 }), :settle, :restart])
   earlier = Disk.write_at.calls.size
 
-  _ = sea.apply(:add, [Area.between(Spot { x: 0, y: 0 }, Spot { x: 0, y: 0 })])
+  _ = sea.apply(:add, [Area.of(Spot { x: 0, y: 0 })])
   expect settle(edit sea) == 2
   sea.save()
 

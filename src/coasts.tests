@@ -24,7 +24,7 @@ test "a closed berth is found at once from either end, in a corner of the larges
 
   // These meet only at a corner.
   walls = [Spot { ..berth, x: 65_534 }, Spot { ..berth, y: 65_534 }]
-  var waters = Waters.of(reopen(), walls.map(wall => Area.between(wall, wall)))
+  var waters = Waters.of(reopen(), walls.map(Area.of))
   expect not are_joined(edit waters, berth, outside, 1)
   expect not are_joined(edit waters, outside, berth, 1)
 }

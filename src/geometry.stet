@@ -69,6 +69,8 @@ pub Area is Shown, FromText {
   }
 }
 
+pub fn Area.of(spot: Spot) -> Area { Area.between(spot, spot) }
+
 pub fn Area.between(a: Spot, b: Spot) -> Area {
   Area { left: min(a.x, b.x), top: min(a.y, b.y), right: max(a.x, b.x), bottom: max(a.y, b.y) }
 }

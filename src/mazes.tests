@@ -28,7 +28,7 @@ pub fn Maze.build(self) -> (Waters, Set<Spot>) {
   }
 
   for spot in area.spots() {
-    if rng.below(100) < @walls { avoided.push(Area.between(spot, spot)) } else { open.add(spot) }
+    if rng.below(100) < @walls { avoided.push(Area.of(spot)) } else { open.add(spot) }
   }
 
   (Waters.of(reopen(), avoided), open)

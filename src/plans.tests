@@ -78,7 +78,7 @@ test "at any point of a history, a plan is the best of all routes by what the ce
   if settles { _ = settle(edit sea) }
   sea.save()
 
-  avoided = banks.map(((a, b)) => Area.between(a, b)) + buoys.map(spot => Area.between(spot, spot))
+  avoided = banks.map(((a, b)) => Area.between(a, b)) + buoys.map(Area.of)
   distances = Map.of_pairs(harbor.spots().filter_map(spot => {
     distance = if settles {
       fresh_distance(shoals, spot)
@@ -128,12 +128,9 @@ fn any_spot(edit rng: random.Rng) -> Spot {
 fn settled_sound(folder: Path, tile_side: Int, shoals: [Spot], dredged: [Spot]) -> Chart {
   chart.create(folder, Tiling { width: sound.width(), height: sound.height(), tile_side })
   var sea = Chart.of(Pager.open_to_write(folder, 16))
-  _ = sea.apply(:add, (dredged + shoals).map(spot => Area.between(spot, spot)))
+  _ = sea.apply(:add, (dredged + shoals).map(Area.of))
   _ = settle(edit sea)
-  _ = sea.apply(
-    :dredge,
-    dredged.filter(spot => not shoals.has(spot)).map(spot => Area.between(spot, spot)),
-  )
+  _ = sea.apply(:dredge, dredged.filter(spot => not shoals.has(spot)).map(Area.of))
   _ = settle(edit sea)
   sea.save()
   sea

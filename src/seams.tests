@@ -22,7 +22,7 @@ fn Mark.spot(self) -> Spot {
   Spot { x: columns[Int(@column) % columns.size], y: rows[Int(@row) % rows.size] }
 }
 
-fn Mark.bank(self) -> Area { Area.between(@spot(), @spot()).widened(1, bay.bounds()) }
+fn Mark.bank(self) -> Area { Area.of(@spot()).widened(1, bay.bounds()) }
 
 type Action = add(Mark) | add_bank(Mark) | dredge(u8) | dredge_channel(Mark) | work(u16) | restart
 type Actions = List<Action> where it.size <= 8
@@ -32,7 +32,7 @@ type Marks = List<Mark> where it.size <= 3
 fn settled_bay(spots: [Spot]) -> (Chart, List<Spot>) {
   chart.create("c", bay)
   var sea = reopen(), shoals = List<Spot>()
-  for spot in spots { add(edit sea, edit shoals, Area.between(spot, spot)) }
+  for spot in spots { add(edit sea, edit shoals, Area.of(spot)) }
   _ = settle(edit sea)
   (sea, shoals)
 }
@@ -89,11 +89,11 @@ test "across full-size tiles, answers are right or marked at every point of a hi
   touched = touched_by(waypoints)
   for action in actions {
     match action {
-      :add(mark) => add(edit sea, edit shoals, Area.between(mark.spot(), mark.spot()))
+      :add(mark) => add(edit sea, edit shoals, Area.of(mark.spot()))
       :add_bank(mark) => add(edit sea, edit shoals, mark.bank())
       :dredge(pick) => if shoals.size > 0 {
         spot = shoals[Int(pick) % shoals.size]
-        dredge(edit sea, edit shoals, Area.between(spot, spot))
+        dredge(edit sea, edit shoals, Area.of(spot))
       }
       :dredge_channel(mark) => dredge(edit sea, edit shoals, mark.bank())
       :work(steps) => _ = sea.advance(steps % 8000)
@@ -122,7 +122,7 @@ test "dredging at a corner of four tiles touches only its own cells, and routes 
   far = [Spot { x: 128, y: 5 }, Spot { x: 0, y: 0 }]
   (near_cells, far_cells) = (touched_by(near), touched_by(far))
 
-  dredge(edit sea, edit shoals, Area.between(dredged, dredged))
+  dredge(edit sea, edit shoals, Area.of(dredged))
   expect not check_route(edit sea, shoals, near, near_cells)
   while not sea.is_settled() {
     _ = sea.advance(499)
@@ -150,7 +150,7 @@ test "a long route is unsettled by a new shoal beside any stretch of it" {
     Spot { x: 126, y: 64 },
   )
 
-  add(edit sea, edit shoals, Area.between(added, added))
+  add(edit sea, edit shoals, Area.of(added))
   expect not check_route(edit sea, shoals, waypoints, touched)
   _ = settle(edit sea)
   expect check_route(edit sea, shoals, waypoints, touched)

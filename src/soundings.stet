@@ -171,7 +171,7 @@ pub fn safe_among(edit sea: Chart, probes: [Probe]) -> List<Probe> {
   }
 
   first = probes.first() else return []
-  var around = Area.between(first.spot, first.spot), farthest = 0
+  var around = Area.of(first.spot), farthest = 0
   for done, probe in probes {
     invariant every seen in probes[..done] { around.has(seen.spot) and seen.distance <= farthest }
 
@@ -246,9 +246,7 @@ fn drop_threatened(edit probes: List<Probe>, edges: [Edge], around: Area, farthe
       probes.has(probe) == not edges[..done].any(earlier => is_threat(earlier, probe))
     }
 
-    if not edge.cell.threatens(around.steps_to(Area.between(edge.spot, edge.spot)), farthest) {
-      continue
-    }
+    if not edge.cell.threatens(around.steps_to(Area.of(edge.spot)), farthest) { continue }
 
     probes.retain(probe => not is_threat(edge, probe))
     if probes.is_empty() { return }

@@ -52,7 +52,7 @@ test "a change leaves the answers that it can't reach settled" (
   changed: HarborSpot,
 ) {
   var (sea, shoals) = play(tile_side, actions + [:settle])
-  _ = sea.apply(if shoals.has(changed) { :dredge } else { :add }, [Area.between(changed, changed)])
+  _ = sea.apply(if shoals.has(changed) { :dredge } else { :add }, [Area.of(changed)])
   unreachable = harbor.spots().filter(spot => {
     shoals.any(shoal => steps_between(shoal, spot) < steps_between(changed, spot))
   })

@@ -29,7 +29,7 @@ fn damaged_around(spot: Spot) -> Chart {
   _ = sea.apply(:add, [Area { left: 0, top: 0, right: 0, bottom: 0 }])
   _ = settle(edit sea)
   sea.save()
-  _ = sea.apply(:add, [Area.between(spot, spot)])
+  _ = sea.apply(:add, [Area.of(spot)])
   sea.save()
 
   size = Fs.files["c/tiles"].size

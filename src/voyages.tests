@@ -36,11 +36,11 @@ pub fn play(tile_side: SmallTile, actions: [Action]) -> (Chart, List<Spot>) {
   var sea = reopen(), shoals = List<Spot>()
   for action in actions {
     match action {
-      :add(spot) => add(edit sea, edit shoals, Area.between(spot, spot))
+      :add(spot) => add(edit sea, edit shoals, Area.of(spot))
       :add_bank(a, b) => add(edit sea, edit shoals, Area.between(a, b))
       :dredge(pick) => if shoals.size > 0 {
         spot = shoals[Int(pick) % shoals.size]
-        dredge(edit sea, edit shoals, Area.between(spot, spot))
+        dredge(edit sea, edit shoals, Area.of(spot))
       }
       :dredge_channel(a, b) => dredge(edit sea, edit shoals, Area.between(a, b))
       :work(steps) => expect sea.advance(steps % 40) == steps % 40 or sea.is_settled()

@@ -137,7 +137,7 @@ test "after any history, show reads at most a few times the tiles that it would 
     areas = if episode.is_bank {
       [Area.between(spots[0], spots[episode.count])]
     } else {
-      spots[..=episode.count].map(spot => Area.between(spot, spot))
+      spots[..=episode.count].map(Area.of)
     }
 
     _ = sea.apply(if episode.is_adding { :add } else { :dredge }, areas)
