@@ -2,7 +2,9 @@
 import ./geometry { Spot }
 
 // The file keeps a distance in 30 bits. A true distance needs only 17.
-pub type Distance = Int where 0 <= it < 1 << 30
+pub const distance_limit = 1 << 30
+
+pub type Distance = Int where 0 <= it < distance_limit
 
 // A cell that isn't resting is on the unfinished edge of a wave.
 pub type State =

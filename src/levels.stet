@@ -1,9 +1,10 @@
 // For each spot of an area, the least of some sources' levels, each plus the steps from there.
+import ./cells { distance_limit }
 import ./geometry { Area, Spot }
 import ./soundness { steps }
 
 // The level where no source has been noted. It's more than any distance.
-pub const calm = 1 << 30
+pub const calm = distance_limit
 
 pub type Level = Int where 0 <= it <= calm
 

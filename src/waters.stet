@@ -1,4 +1,5 @@
 // A chart as a plan sees it: how much room a ship has in each cell.
+import ./cells { distance_limit }
 import ./chart { Chart }
 import ./clearances { is_tightest, route_cells }
 import ./fairways { Fairway, room_of }
@@ -8,7 +9,7 @@ import ./routes { Clearance, Waypoints, find_tightest }
 import ./waves { Patch }
 
 // The room in a cell that has no distance. It's more than any distance.
-pub const open_water = 1 << 30
+pub const open_water = distance_limit
 
 // A cell's distance, except that a cell which is avoided or off the chart has none to spare, just
 // as a shoal hasn't.
