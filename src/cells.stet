@@ -16,6 +16,11 @@ pub data Cell { nearest: Spot, distance: Distance, state: State }
 
 pub fn Cell.is_shoal(self) -> Bool { @distance == 0 and @state is not :clearing }
 
+// A cell that's being cleared has lost its shoal, so it has no distance to give.
+pub fn Cell.known_distance(self) -> Distance? {
+  if @state is :clearing { none } else { @distance }
+}
+
 // Whether this cell's wave could change an answer of `distance`, at a spot `steps_away` from it.
 // A spreading wave has to beat that distance. A clearing one only has to tie with it, since the
 // answer may then have come from the shoal that's gone.

@@ -36,11 +36,7 @@ pub fn nearest_to(edit sea: Chart, spot: Spot) -> Nearest? {
   claim if succeeds and sea.is_faithful() { result == answer_at(sea.whole(), spot) }
 
   cell = try sea.cell_at(spot)
-  if cell.state is :clearing {
-    none
-  } else {
-    Nearest { shoal: cell.nearest, distance: cell.distance }
-  }
+  Nearest { shoal: cell.nearest, distance: try cell.known_distance() }
 }
 
 // What a query of this spot has to say.

@@ -201,9 +201,7 @@ fn distances_in(edit sea: Chart, band: Area) -> Levels {
           }
       }
 
-      if patch.at(spot) is some(cell) and cell.state is not :clearing {
-        distances.note(spot, cell.distance)
-      }
+      if patch.at(spot)?.known_distance() is some(distance) { distances.note(spot, distance) }
     }
   }
 

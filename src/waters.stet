@@ -115,6 +115,5 @@ fn Waters.read_block(edit self, spot: Spot) -> Room {
 
 fn room_in(patch: Patch, avoided: [Area], spot: Spot) -> Room {
   if not patch.area.has(spot) or avoided.any(area => area.has(spot)) { return 0 }
-  cell = patch.at(spot) else return open_water
-  if cell.state is :clearing { open_water } else { cell.distance }
+  patch.at(spot)?.known_distance() else open_water
 }
