@@ -11,8 +11,7 @@ import ./pager/chart_files { Damaged, NoChart, SharedTiles }
 import ./plans { LeastClearance }
 import ./reports
 import ./routes
-import ./soundings
-import ./threats { Sounder }
+import ./soundings { Sounder }
 import ./tiling { Side, Tiling }
 import ./waters { Waters }
 

@@ -5,7 +5,8 @@ import ./clearances { is_clearance, is_right_clearance, is_safe_up_to, is_tighte
 import ./fairways { length_of }
 import ./geometry { Spot }
 import ./legs { cells_of_leg }
-import ./soundings { Nearest, Probe, batch_size, nearest_to, safe_among }
+import ./soundings { Nearest, nearest_to }
+import ./spot_threats { Probe, batch_size, safe_among }
 
 pub type Waypoints = List<Spot> where it.size > 0
 

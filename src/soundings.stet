@@ -1,25 +1,26 @@
 // Reads cells, and decides whether the work that's pending could still change them.
 //
 // An answer is settled if no cell on a wave's edge threatens it. exactness.stet proves that such an
-// answer is exact.
+// answer is exact. There are two ways to look for threats, which give the same answers:
+// - `sound` searches near each few spots, by spot_threats.stet. `at` uses it, and `route` makes the
+//   same search. It's slow for millions of spots.
+// - A `Sounder` works out the threats to a whole row of tiles at once, by band_threats.stet. `show`
+//   uses it.
+import ./band_threats { are_rims, decides, levels_in }
 import ./chart { Chart }
 import ./exactness { is_out_of_reach }
-import ./geometry { Area, Spot }
-import ./pages { Edge }
+import ./geometry { Area, Coordinate, Spot }
+import ./levels { Levels }
+import ./pager/chart_files { Damaged }
 import ./soundness { is_sound, steps }
+import ./spot_threats { Probe, batch_size, safe_among }
 import ./stepping { leads_to }
 import ./waves { Patch }
-
-// Threats are looked for near this many spots at a time.
-pub const batch_size = 64
 
 pub data Nearest { shoal: Spot, distance: Int }
 
 // A settled sounding with no nearest shoal means that the chart has none.
 pub data Sounding { nearest: Nearest?, is_settled: Bool }
-
-// A distance that has been found for a spot, which a wave might yet overturn.
-pub data Probe { spot: Spot, distance: Int }
 
 // A cell that's being cleared has lost its shoal, so it gives no answer.
 pub spec fn answer_at(whole: Patch, spot: Spot) -> Nearest? {
@@ -130,6 +131,73 @@ fn sound_batch(edit sea: Chart, spots: [Spot]) -> List<Sounding> {
   })
 }
 
+// Sounds a whole area a row at a time.
+pub type Sounder {
+  pub readonly sea: Chart,
+  pub readonly area: Area,
+  // The band of the last row that was sounded, and its levels if they're of use.
+  band: Area? = none,
+  levels: Levels? = none,
+  // For a tile that's north or south of a band, its edges as noted on the row that faces it. So a
+  // tile isn't read again for each band that it may threaten.
+  rims: Map<Int, Levels> = Map(),
+}
+  // What's kept is never out of date.
+  claim if @sea.is_faithful() { are_rims(@sea, @rims) }
+  claim if @levels is some(levels) {
+    @band == levels.area
+      and not @sea.is_settled()
+      and (not (@sea.is_faithful() and @sea.lists_edges()) or decides(@sea.whole(), levels))
+  }
+
+pub fn Sounder.of(take sea: Chart, area: Area) -> Sounder {
+  claim if succeeds { result.sea.is_same_as(old sea) and result.area == area }
+
+  sea.check_has(Spot { x: area.right, y: area.bottom })
+  Sounder { sea, area }
+}
+
+// This is quickest if the rows come in order.
+pub fn Sounder.row(edit self, y: Coordinate) -> List<Sounding> {
+  require @area.top <= y <= @area.bottom
+  claim if succeeds {
+    @sea.is_same_as(old @sea) and @area == old @area and result.size == @area.width()
+  }
+
+  claim every index in 0..@area.width() {
+    if succeeds and @sea.is_faithful() and @sea.lists_edges() {
+      result[index] == sounding_at(@sea.whole(), Spot { x: @area.left + index, y })
+    }
+  }
+
+  side = @sea.header.tiling.tile_side
+  top = y / side * side
+  band = Area { ..@area, top: max(top, @area.top), bottom: min(top + side - 1, @area.bottom) }
+  if @band != band and not @sea.is_settled() {
+    // A band may read tiles that this row doesn't need. If it needs a damaged one, `sound` says so.
+    @levels = levels_in(edit @sea, edit @rims, band) catch Damaged(_) { none }
+    @band = band
+  }
+
+  spots = List.filled_by(band.width(), index => Spot { x: band.left + index, y })
+  levels = @levels else return sound(edit @sea, spots)
+  var soundings = List<Sounding>()
+  for done, spot in spots {
+    invariant @sea.is_same_as(old @sea) and soundings.size == done
+    invariant every index in 0..done {
+      if @sea.is_faithful() and @sea.lists_edges() {
+        soundings[index] == sounding_at(@sea.whole(), spots[index])
+      }
+    }
+
+    nearest = nearest_to(edit @sea, spot)
+    is_settled = nearest is some(found) and found.distance < levels.at(spot)
+    soundings.push(Sounding { nearest, is_settled })
+  }
+
+  soundings
+}
+
 proof fn a_settled_sounding_is_right(whole: Patch, spot: Spot) {
   require is_sound(whole), whole.area.has(spot), sounding_at(whole, spot).is_settled
   claim is_right(whole, spot, sounding_at(whole, spot).nearest)
@@ -151,100 +219,5 @@ pub proof fn a_settled_sounding_lasts(whole: Patch, later: Patch, count: Int, sp
     exactness.a_settled_patch_stays_so(whole, later, whole.area, count)
   } else if whole.at(spot) is some(cell) {
     exactness.an_unthreatened_answer_lasts(whole, later, whole.area, count, spot, cell)
-  }
-}
-
-// The probes that no edge threatens. Reads only the tiles whose edges are near enough to matter.
-pub fn safe_among(edit sea: Chart, probes: [Probe]) -> List<Probe> {
-  claim sea.is_same_as(old sea)
-  claim if succeeds { is_selection(result, probes) }
-
-  // It finds just what a search of the whole chart would.
-  claim every probe in probes {
-    if succeeds and sea.is_faithful() and sea.lists_edges() {
-      result.has(probe) == is_out_of_reach(sea.whole(), probe.spot, probe.distance)
-    }
-  }
-
-  first = probes.first() else return []
-  var around = Area.of(first.spot), farthest = 0
-  for done, probe in probes {
-    invariant every seen in probes[..done] { around.has(seen.spot) and seen.distance <= farthest }
-
-    (around, farthest) = (around.including(probe.spot), max(farthest, probe.distance))
-  }
-
-  spec whole = sea.whole()
-  var safe = copy probes
-  tiles = sea.tiles_with_edges_near(around, farthest)
-  for searched, tile in tiles {
-    invariant sea.is_same_as(old sea) and is_selection(safe, probes)
-    invariant every probe in probes {
-      if sea.is_faithful() and is_out_of_reach(whole, probe.spot, probe.distance) {
-        safe.has(probe)
-      }
-    }
-
-    invariant every probe: Probe, spot: Spot {
-      if sea.is_faithful()
-          and safe.has(probe)
-          and whole.at(spot) is some(cell)
-          and tiles[..searched].has(sea.header.tiling.tile_at(spot)) {
-        not cell.threatens(steps(spot, probe.spot), probe.distance)
-      }
-    }
-
-    edges = sea.edges_in(tile)
-    prove every spot: Spot {
-      if sea.is_faithful()
-          and sea.header.tiling.tile_at(spot) == tile
-          and whole.at(spot) is some(cell) {
-        cell.state is :resting or edges.has(Edge { spot, cell })
-      }
-    }
-
-    prove every edge in edges { not sea.is_faithful() or whole.at(edge.spot) == edge.cell }
-    prove every probe in probes {
-      if sea.is_faithful() and is_out_of_reach(whole, probe.spot, probe.distance) {
-        not edges.any(edge => is_threat(edge, probe))
-      }
-    }
-
-    drop_threatened(edit safe, edges, around, farthest)
-    if safe.is_empty() { break }
-  }
-
-  safe
-}
-
-// `kept` has only probes of `all`, and is as long only if it has every one.
-pub spec fn is_selection(kept: [Probe], all: [Probe]) -> Bool {
-  kept.size <= all.size
-    and (every probe in kept { all.has(probe) })
-    and (kept.size == all.size) == every probe in all { kept.has(probe) }
-}
-
-fn is_threat(edge: Edge, probe: Probe) -> Bool {
-  edge.cell.threatens(edge.spot.steps_to(probe.spot), probe.distance)
-}
-
-// The probes all lie in `around`, and none has a distance over `farthest`, which rules out most
-// edges at a glance.
-fn drop_threatened(edit probes: List<Probe>, edges: [Edge], around: Area, farthest: Int) {
-  proved require every probe in probes { around.has(probe.spot) and probe.distance <= farthest }
-  claim is_selection(probes, old probes)
-  claim every probe in old probes {
-    probes.has(probe) == not edges.any(edge => is_threat(edge, probe))
-  }
-
-  for done, edge in edges {
-    invariant every probe in old probes {
-      probes.has(probe) == not edges[..done].any(earlier => is_threat(earlier, probe))
-    }
-
-    if not edge.cell.threatens(around.steps_to(Area.of(edge.spot)), farthest) { continue }
-
-    probes.retain(probe => not is_threat(edge, probe))
-    if probes.is_empty() { return }
   }
 }

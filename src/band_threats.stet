@@ -1,85 +1,18 @@
-// Sounds a whole area a row at a time, with the same answers as `sound`.
+// Finds the threats to a whole area at once, for `show`. spot_threats.stet finds those to a few
+// spots.
 //
-// That looks for threats near each few spots, which is slow for millions of them. This works out a
-// *band* at a time, which is the area's part of one row of tiles. Each spot gets a *level*, the
-// least distance that some edge threatens there.
+// A *band* is the area's part of one row of tiles. Each of its spots gets a *level*, the least
+// distance that some edge threatens there, so an answer is settled just if it's below its level.
 import ./cells { Cell, Distance }
 import ./chart { Chart }
 import ./exactness { is_out_of_reach }
-import ./geometry { Area, Coordinate, Spot }
+import ./geometry { Area, Spot }
 import ./levels { Level, Levels, calm }
-import ./pager/chart_files { Damaged }
 import ./pages { Edge }
-import ./soundings { Sounding, answer_at, nearest_to, sound, sounding_at }
+import ./soundings { answer_at }
 import ./soundness { steps }
 import ./tiling { Tiling }
 import ./waves { Patch }
-
-pub type Sounder {
-  pub readonly sea: Chart,
-  pub readonly area: Area,
-  // The band of the last row that was sounded, and its levels if they're of use.
-  band: Area? = none,
-  levels: Levels? = none,
-  // For a tile that's north or south of a band, its edges as noted on the row that faces it. So a
-  // tile isn't read again for each band that it may threaten.
-  rims: Map<Int, Levels> = Map(),
-}
-  // What's kept is never out of date.
-  claim if @sea.is_faithful() { are_rims(@sea, @rims) }
-  claim if @levels is some(levels) {
-    @band == levels.area
-      and not @sea.is_settled()
-      and (not (@sea.is_faithful() and @sea.lists_edges()) or decides(@sea.whole(), levels))
-  }
-
-pub fn Sounder.of(take sea: Chart, area: Area) -> Sounder {
-  claim if succeeds { result.sea.is_same_as(old sea) and result.area == area }
-
-  sea.check_has(Spot { x: area.right, y: area.bottom })
-  Sounder { sea, area }
-}
-
-// This is quickest if the rows come in order.
-pub fn Sounder.row(edit self, y: Coordinate) -> List<Sounding> {
-  require @area.top <= y <= @area.bottom
-  claim if succeeds {
-    @sea.is_same_as(old @sea) and @area == old @area and result.size == @area.width()
-  }
-
-  claim every index in 0..@area.width() {
-    if succeeds and @sea.is_faithful() and @sea.lists_edges() {
-      result[index] == sounding_at(@sea.whole(), Spot { x: @area.left + index, y })
-    }
-  }
-
-  side = @sea.header.tiling.tile_side
-  top = y / side * side
-  band = Area { ..@area, top: max(top, @area.top), bottom: min(top + side - 1, @area.bottom) }
-  if @band != band and not @sea.is_settled() {
-    // A band may read tiles that this row doesn't need. If it needs a damaged one, `sound` says so.
-    @levels = levels_in(edit @sea, edit @rims, band) catch Damaged(_) { none }
-    @band = band
-  }
-
-  spots = List.filled_by(band.width(), index => Spot { x: band.left + index, y })
-  levels = @levels else return sound(edit @sea, spots)
-  var soundings = List<Sounding>()
-  for done, spot in spots {
-    invariant @sea.is_same_as(old @sea) and soundings.size == done
-    invariant every index in 0..done {
-      if @sea.is_faithful() and @sea.lists_edges() {
-        soundings[index] == sounding_at(@sea.whole(), spots[index])
-      }
-    }
-
-    nearest = nearest_to(edit @sea, spot)
-    is_settled = nearest is some(found) and found.distance < levels.at(spot)
-    soundings.push(Sounding { nearest, is_settled })
-  }
-
-  soundings
-}
 
 // The least distance that an edge threatens at its own spot. That grows by one with each step away.
 fn level_of(cell: Cell) -> Level {
@@ -93,7 +26,7 @@ fn level_of(cell: Cell) -> Level {
 }
 
 // Takes in the nearest edges first. Those often threaten so much that the rest needn't be read.
-fn levels_in(edit sea: Chart, edit rims: Map<Int, Levels>, band: Area) -> Levels {
+pub fn levels_in(edit sea: Chart, edit rims: Map<Int, Levels>, band: Area) -> Levels {
   spec whole = (old sea).whole()
   proved require if sea.is_faithful() { are_rims(sea, rims) }
   claim sea.is_same_as(old sea) and (are_rims(sea, rims) or not sea.is_faithful())
@@ -302,7 +235,7 @@ fn note_edges(edit sea: Chart, edit levels: Levels, tile: Int) {
 }
 
 // An answer is below its level just if no edge threatens it.
-spec fn decides(whole: Patch, levels: Levels) -> Bool {
+pub spec fn decides(whole: Patch, levels: Levels) -> Bool {
   every spot: Spot {
     if levels.area.has(spot) and answer_at(whole, spot) is some(nearest) {
       (nearest.distance < levels.at(spot)) == is_out_of_reach(whole, spot, nearest.distance)
@@ -340,7 +273,7 @@ spec fn has_edges_of(levels: Levels, whole: Patch, layout: Tiling, tile: Int) ->
   }
 }
 
-spec fn are_rims(sea: Chart, rims: Map<Int, Levels>) -> Bool {
+pub spec fn are_rims(sea: Chart, rims: Map<Int, Levels>) -> Bool {
   every tile, rim in rims {
     is_founded(sea.whole(), rim) and has_edges_of(rim, sea.whole(), sea.header.tiling, tile)
   }
