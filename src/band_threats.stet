@@ -14,6 +14,15 @@ import ./soundness { steps }
 import ./tiling { Tiling }
 import ./waves { Patch }
 
+// The search for edges widens in rounds, and these two choose only how much work it does. The first
+// reaches this many tiles' sides, enough for the waves in and around the band, which are the
+// likeliest to decide it.
+const first_reach_in_tiles = 2
+
+// A round that finds edges has to go over the whole band again, so the rounds have to be few. At
+// this rate, the fifth reaches across the largest chart.
+const reach_growth = 8
+
 // The least distance that an edge threatens at its own spot. That grows by one with each step away.
 fn level_of(cell: Cell) -> Level {
   claim every steps_away: Distance, distance: Distance {
@@ -34,7 +43,8 @@ pub fn levels_in(edit sea: Chart, edit rims: Map<Int, Levels>, band: Area) -> Le
   claim if succeeds and sea.is_faithful() and sea.lists_edges() { decides(whole, result) }
 
   distances = distances_in(edit sea, band)
-  var levels = Levels.new(band), noted = Set<Int>(), reach = 2 * sea.header.tiling.tile_side
+  var levels = Levels.new(band), noted = Set<Int>()
+  var reach = first_reach_in_tiles * sea.header.tiling.tile_side
   var farthest = farthest_unthreatened(distances, levels)
   loop {
     invariant if sea.is_faithful() { are_distances(distances, whole) }
@@ -61,7 +71,7 @@ pub fn levels_in(edit sea: Chart, edit rims: Map<Int, Levels>, band: Area) -> Le
       return levels
     }
 
-    reach *= 8
+    reach *= reach_growth
   }
 }
 

@@ -131,22 +131,30 @@ fn sound_batch(edit sea: Chart, spots: [Spot]) -> List<Sounding> {
   })
 }
 
+// What came of looking for a band's threats.
+type Survey = done(Levels) | met_damage(band: Area)
+
+fn Survey.band(self) -> Area {
+  match self {
+    :done(levels) => levels.area
+    :met_damage(band) => band
+  }
+}
+
 // Sounds a whole area a row at a time.
 pub type Sounder {
   pub readonly sea: Chart,
   pub readonly area: Area,
-  // The band of the last row that was sounded, and its levels if they're of use.
-  band: Area? = none,
-  levels: Levels? = none,
+  // That of the last row's band. A settled chart needs none.
+  survey: Survey? = none,
   // For a tile that's north or south of a band, its edges as noted on the row that faces it. So a
   // tile isn't read again for each band that it may threaten.
   rims: Map<Int, Levels> = Map(),
 }
   // What's kept is never out of date.
   claim if @sea.is_faithful() { are_rims(@sea, @rims) }
-  claim if @levels is some(levels) {
-    @band == levels.area
-      and not @sea.is_settled()
+  claim if @survey is some(:done(levels)) {
+    not @sea.is_settled()
       and (not (@sea.is_faithful() and @sea.lists_edges()) or decides(@sea.whole(), levels))
   }
 
@@ -170,17 +178,20 @@ pub fn Sounder.row(edit self, y: Coordinate) -> List<Sounding> {
     }
   }
 
+  spots = List.filled_by(@area.width(), index => Spot { x: @area.left + index, y })
+  if @sea.is_settled() { return sound(edit @sea, spots) }
+
   side = @sea.header.tiling.tile_side
   top = y / side * side
   band = Area { ..@area, top: max(top, @area.top), bottom: min(top + side - 1, @area.bottom) }
-  if @band != band and not @sea.is_settled() {
-    // A band may read tiles that this row doesn't need. If it needs a damaged one, `sound` says so.
-    @levels = levels_in(edit @sea, edit @rims, band) catch Damaged(_) { none }
-    @band = band
+  if @survey?.band() != band {
+    @survey = Survey.done(levels_in(edit @sea, edit @rims, band)) catch Damaged(_) {
+      Survey.met_damage(band)
+    }
   }
 
-  spots = List.filled_by(band.width(), index => Spot { x: band.left + index, y })
-  levels = @levels else return sound(edit @sea, spots)
+  // A survey may read tiles that this row doesn't need. If it needs a damaged one, `sound` says so.
+  some(:done(levels)) = @survey else return sound(edit @sea, spots)
   var soundings = List<Sounding>()
   for done, spot in spots {
     invariant @sea.is_same_as(old @sea) and soundings.size == done
