@@ -5,6 +5,7 @@
 // distance that some edge threatens there, so an answer is settled just if it's below its level.
 import ./cells { Cell, Distance }
 import ./chart { Chart }
+import ./distances { Distances }
 import ./exactness { is_out_of_reach }
 import ./geometry { Area, Spot }
 import ./levels { Level, Levels, calm }
@@ -112,22 +113,21 @@ fn take_in(
   }
 }
 
-// A spot that has no distance is left calm.
-fn distances_in(edit sea: Chart, band: Area) -> Levels {
+fn distances_in(edit sea: Chart, band: Area) -> Distances {
   spec whole = (old sea).whole()
   claim sea.is_same_as(old sea)
   claim if succeeds { result.area == band }
   claim if succeeds and sea.is_faithful() { are_distances(result, whole) }
 
-  var distances = Levels.new(band)
+  var distances = Distances.new(band)
   pieces = sea.header.tiling.pieces(band)
   for done, piece in pieces {
     invariant sea.is_same_as(old sea) and distances.area == band
     invariant every spot: Spot {
-      if sea.is_faithful() and answer_at(whole, spot) is some(nearest) {
-        distances.at(spot) >= nearest.distance
-          and (distances.at(spot) == nearest.distance
-            or not pieces[..done].any(earlier => earlier.area.has(spot)))
+      if sea.is_faithful()
+          and answer_at(whole, spot) is some(nearest)
+          and pieces[..done].any(earlier => earlier.area.has(spot)) {
+        distances.at(spot) == nearest.distance
       }
     }
 
@@ -138,13 +138,13 @@ fn distances_in(edit sea: Chart, band: Area) -> Levels {
       invariant every other: Spot {
         distances.at(other)
           == if spots[..seen].has(other) and answer_at(patch, other) is some(nearest) {
-            min(before.at(other), nearest.distance)
+            nearest.distance
           } else {
             before.at(other)
           }
       }
 
-      if patch.at(spot)?.known_distance() is some(distance) { distances.note(spot, distance) }
+      if patch.at(spot)?.known_distance() is some(distance) { distances.set(spot, distance) }
     }
   }
 
@@ -152,7 +152,7 @@ fn distances_in(edit sea: Chart, band: Area) -> Levels {
 }
 
 // The largest distance that's below its level, or -1.
-fn farthest_unthreatened(distances: Levels, levels: Levels) -> Int {
+fn farthest_unthreatened(distances: Distances, levels: Levels) -> Int {
   proved require distances.area == levels.area
   claim bounds_unthreatened(result, distances, levels)
 
@@ -160,12 +160,14 @@ fn farthest_unthreatened(distances: Levels, levels: Levels) -> Int {
   for y in levels.area.top..=levels.area.bottom {
     for x in levels.area.left..=levels.area.right {
       invariant every spot: Spot {
-        if (spot.y, spot.x) < (y, x) and distances.at(spot) < levels.at(spot) {
-          distances.at(spot) <= farthest
+        if (spot.y, spot.x) < (y, x)
+            and distances.at(spot) is some(distance)
+            and distance < levels.at(spot) {
+          distance <= farthest
         }
       }
 
-      distance = distances.at(Spot { x, y })
+      distance = distances.at(Spot { x, y }) else continue
       if distance < levels.at(Spot { x, y }) { farthest = max(farthest, distance) }
     }
   }
@@ -253,7 +255,7 @@ pub spec fn decides(whole: Patch, levels: Levels) -> Bool {
   }
 }
 
-spec fn are_distances(distances: Levels, whole: Patch) -> Bool {
+spec fn are_distances(distances: Distances, whole: Patch) -> Bool {
   every spot: Spot {
     if distances.area.has(spot) and answer_at(whole, spot) is some(nearest) {
       distances.at(spot) == nearest.distance
@@ -262,9 +264,9 @@ spec fn are_distances(distances: Levels, whole: Patch) -> Bool {
 }
 
 // No distance that's below its level is more than `limit`.
-spec fn bounds_unthreatened(limit: Int, distances: Levels, levels: Levels) -> Bool {
+spec fn bounds_unthreatened(limit: Int, distances: Distances, levels: Levels) -> Bool {
   every spot: Spot {
-    if distances.at(spot) < levels.at(spot) { distances.at(spot) <= limit }
+    if distances.at(spot) is some(distance) and distance < levels.at(spot) { distance <= limit }
   }
 }
 
@@ -328,7 +330,7 @@ proof fn spreading_allows_for_them(
 
 proof fn the_rest_are_too_far(
   levels: Levels,
-  distances: Levels,
+  distances: Distances,
   whole: Patch,
   layout: Tiling,
   tiles: Set<Int>,
