@@ -8,7 +8,7 @@
 import ./fairways { Fairway }
 import ./geometry { Heading, Spot }
 import ./parting { first_corner, is_coast, is_shore, last_corner }
-import ./races { Effort, is_backward_turn }
+import ./races { Effort, Race, Racer }
 import ./soundness { steps }
 import ./walks { joins }
 import ./waters { Room, Waters }
@@ -24,19 +24,20 @@ pub fn are_joined(edit waters: Waters, from: Spot, to: Spot, kept: Room) -> Bool
   proof if joins(way, from, to) { walks.joined_both_ways(way, from, to) }
   if waters.room_at(from) < kept or waters.room_at(to) < kept { return false }
 
-  var forward = Meeting { a: from, b: to }, backward = Meeting { a: to, b: from }
+  var race = Race {
+    forward: Meeting { a: from, b: to },
+    backward: Meeting { a: to, b: from },
+    steps_apart: from.steps_to(to),
+  }
+
   loop {
     invariant waters.is_same_as(old waters)
     invariant if waters.sea.is_faithful() {
-      forward.decides(way, joins(way, from, to)) and backward.decides(way, joins(way, from, to))
+      race.forward.decides(way, joins(way, from, to))
+        and race.backward.decides(way, joins(way, from, to))
     }
 
-    is_backward = is_backward_turn(forward.effort, backward.effort, from.steps_to(to))
-    edit meeting = if is_backward { backward } else { forward }
-    blocks = waters.block_count()
-    if meeting.advance(edit waters, kept) is some(answer) { return answer }
-    meeting.effort.steps += 1
-    meeting.effort.blocks += waters.block_count() - blocks
+    if race.next_up().advance(edit waters, kept) is some(answer) { return answer }
   }
 }
 
@@ -46,7 +47,12 @@ type Meeting {
   b: Spot,
   // One from each spot, while both are blocked.
   lookouts: (Lookout, Lookout)? = none,
-  effort: Effort = Effort {},
+  spent: Effort = Effort {},
+}
+
+// It keeps nothing for a block, so its blocks are just those that it was the first to read.
+Meeting is Racer {
+  fn effort(self) -> Effort { @spent }
 }
 
 // The ends are joined just if these two spots are.
@@ -72,22 +78,23 @@ fn Meeting.advance(edit self, edit waters: Waters, kept: Room) -> Bool? {
 
   proof if way.has(@a) and way.has(@b) { an_end_may_move(way, @a, @b) }
   if @a == @b { return true }
+  @spent.steps += 1
 
   // Any of the four ways along the coasts may be far shorter than the others, as when one end is in
   // a small berth, so they take turns.
   if edit @lookouts is some((from_a, from_b)) {
-    match from_a.go_on(edit waters, kept) {
+    match from_a.go_on(edit waters, kept, edit @spent) {
       :nearer(spot) => (@a, @lookouts) = (spot, none)
       :parted => return false
-      :unknown => match from_b.go_on(edit waters, kept) {
+      :unknown => match from_b.go_on(edit waters, kept, edit @spent) {
         :nearer(spot) => (@b, @lookouts) = (spot, none)
         :parted => return false
         :unknown => {}
       }
     }
-  } else if waters.step(@a, @a.heading_to(@b), kept) is some(next) {
+  } else if waters.step(@a, @a.heading_to(@b), kept, edit @spent) is some(next) {
     @a = next
-  } else if waters.step(@b, @b.heading_to(@a), kept) is some(next) {
+  } else if waters.step(@b, @b.heading_to(@a), kept, edit @spent) is some(next) {
     @b = next
   } else {
     @lookouts = (Lookout.new(@a, @b), Lookout.new(@b, @a))
@@ -146,7 +153,7 @@ spec fn Lookout.is_on_coast(self, way: Fairway) -> Bool {
     and joins(way, @start.spot, @counterclockwise.spot)
 }
 
-fn Lookout.go_on(edit self, edit waters: Waters, kept: Room) -> Finding {
+fn Lookout.go_on(edit self, edit waters: Waters, kept: Room, edit effort: Effort) -> Finding {
   spec way = (old waters).fairway(kept)
   claim if succeeds {
     waters.is_same_as(old waters) and @start == old @start and @target == old @target
@@ -160,8 +167,8 @@ fn Lookout.go_on(edit self, edit waters: Waters, kept: Room) -> Finding {
     }
   }
 
-  @clockwise = follow(edit waters, @clockwise, true, kept)
-  @counterclockwise = follow(edit waters, @counterclockwise, false, kept)
+  @clockwise = follow(edit waters, @clockwise, true, kept, edit effort)
+  @counterclockwise = follow(edit waters, @counterclockwise, false, kept, edit effort)
   if @clockwise == @start {
     proof if waters.sea.is_faithful() and (old self).is_on_coast(way) {
       parting.a_closed_coast_parts(way, @passed, @start.spot, @target)
@@ -180,7 +187,13 @@ fn Lookout.go_on(edit self, edit waters: Waters, kept: Room) -> Finding {
 
 // The next shore along a coast. Cells that meet only at a corner are one coast, as a leg can't slip
 // between them.
-fn follow(edit waters: Waters, shore: Shore, is_clockwise: Bool, kept: Room) -> Shore {
+fn follow(
+  edit waters: Waters,
+  shore: Shore,
+  is_clockwise: Bool,
+  kept: Room,
+  edit effort: Effort,
+) -> Shore {
   spec way = (old waters).fairway(kept)
   claim if succeeds { waters.is_same_as(old waters) }
   claim if succeeds and waters.sea.is_faithful() and is_clockwise and is_shore(way, shore) {
@@ -198,7 +211,9 @@ fn follow(edit waters: Waters, shore: Shore, is_clockwise: Bool, kept: Room) -> 
   }
 
   along = shore.side.turned(is_clockwise)
-  ahead = waters.step(shore.spot, along, kept) else return Shore { ..shore, side: along }
-  around = waters.step(ahead, shore.side, kept) else return Shore { ..shore, spot: ahead }
+  ahead = waters.step(shore.spot, along, kept, edit effort)
+    else return Shore { ..shore, side: along }
+  around = waters.step(ahead, shore.side, kept, edit effort)
+    else return Shore { ..shore, spot: ahead }
   Shore { spot: around, side: shore.side.turned(not is_clockwise) }
 }

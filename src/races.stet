@@ -11,9 +11,23 @@ pub data Effort { steps: Size = 0, blocks: Size = 0 }
 
 fn Effort.total(self) -> Int { @steps + @blocks * steps_per_block }
 
+// A search keeps count of its own effort.
+pub trait Racer { effort(self) -> Effort }
+
+pub data Race<S> { forward: S, backward: S, steps_apart: Size }
+
+// The search that's to take the next step.
+pub fn Race.next_up<S: Racer>(self) -> edit S {
+  if is_backward_turn(@forward.effort(), @backward.effort(), @steps_apart) {
+    @backward
+  } else {
+    @forward
+  }
+}
+
 // Most stages take less than twice the effort of a straight run, and so need only one search. The
 // rest take up to 1.7 times the effort of the forward one, or 2.5 times that of the backward one.
-pub fn is_backward_turn(forward: Effort, backward: Effort, steps_apart: Size) -> Bool {
+fn is_backward_turn(forward: Effort, backward: Effort, steps_apart: Size) -> Bool {
   // A run has no new blocks if an earlier search has read them all.
   straight = Effort {
     steps: steps_apart,

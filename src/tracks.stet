@@ -9,7 +9,7 @@
 import ./fairways { Fairway }
 import ./geometry { Heading, Spot }
 import ./grids { Grid }
-import ./races { Effort, is_backward_turn }
+import ./races { Effort, Race, Racer }
 import ./soundness { steps }
 import ./walks { Count, needs, reaches }
 import ./waters { Room, Waters }
@@ -43,21 +43,26 @@ pub fn shortest_track(edit waters: Waters, from: Spot, to: Spot, kept: Room) -> 
 
   claim if succeeds and waters.sea.is_faithful() { needs(way, from, to, result.length) }
 
-  var forward = Search.new(from, to, kept), backward = Search.new(to, from, kept)
+  var race = Race {
+    forward: Search.new(from, to, kept),
+    backward: Search.new(to, from, kept),
+    steps_apart: from.steps_to(to),
+  }
 
-  // Each search starts out sound, for the same reason.
+  // Each search starts out ready, for the same reason.
   proof no_walk_beats_a_leg(way, from, to)
   proof no_walk_beats_a_leg(way, to, from)
   loop {
-    invariant if waters.sea.is_faithful() { forward.is_sound(way) and backward.is_sound(way) }
-
-    if is_backward_turn(forward.effort(), backward.effort(), from.steps_to(to)) {
-      track = backward.advance(edit waters) else continue
-      proof if waters.sea.is_faithful() { walks.needed_both_ways(way, to, from, track.length) }
-      return track
+    invariant if waters.sea.is_faithful() {
+      race.forward.is_ready(way) and race.backward.is_ready(way)
     }
 
-    return forward.advance(edit waters) else continue
+    track = race.next_up().advance(edit waters) else continue
+    proof if needs(way, to, from, track.length) {
+      walks.needed_both_ways(way, to, from, track.length)
+    }
+
+    return track
   }
 }
 
@@ -65,7 +70,10 @@ fn Search.new(start: Spot, goal: Spot, kept: Room) -> Search {
   Search { start, goal, kept, length: start.steps_to(goal), entries: Grid.new(), waiting: [start] }
 }
 
-fn Search.effort(self) -> Effort { Effort { steps: @steps_taken, blocks: @entries.block_count } }
+// Its blocks are those that it has entered, whether or not they had been read before.
+Search is Racer {
+  fn effort(self) -> Effort { Effort { steps: @steps_taken, blocks: @entries.block_count } }
+}
 
 // Goes on from one cell, or begins the next round. Returns the track once it has come to the goal.
 fn Search.advance(edit self, edit waters: Waters) -> Track? {
@@ -75,8 +83,8 @@ fn Search.advance(edit self, edit waters: Waters) -> Track? {
     track.turns.first() == @start and track.turns.last() == @goal
   }
 
-  claim if succeeds and waters.sea.is_faithful() and (old self).is_sound(way) {
-    if result is some(track) { needs(way, @start, @goal, track.length) } else { @is_sound(way) }
+  claim if succeeds and waters.sea.is_faithful() and (old self).is_ready(way) {
+    if result is some(track) { needs(way, @start, @goal, track.length) } else { @is_ready(way) }
   }
 
   if @waiting.pop() is some(spot) {
@@ -87,14 +95,14 @@ fn Search.advance(edit self, edit waters: Waters) -> Track? {
   }
 
   if @round.is_empty() { panic("the ends are joined") }
-  proof if waters.sea.is_faithful() and (old self).is_sound(way) {
+  proof if waters.sea.is_faithful() and (old self).is_ready(way) {
     the_rest_needs_a_detour(self, way, @length, @round)
   }
 
   @length += 2
   round = replace(edit @round, [])
   for done, (x, y) in round {
-    invariant if waters.sea.is_faithful() and (old self).is_sound(way) {
+    invariant if waters.sea.is_faithful() and (old self).is_ready(way) {
       @is_under_way(way, @length, round[done..])
     }
 
@@ -204,8 +212,8 @@ spec fn Search.is_under_way(self, way: Fairway, length: Int, round: [(u16, u16)]
     }
 }
 
-// What holds between one call of `advance` and the next.
-spec fn Search.is_sound(self, way: Fairway) -> Bool {
+// It's ready for `advance`, which leaves it so until it comes to the goal.
+spec fn Search.is_ready(self, way: Fairway) -> Bool {
   @is_under_way(way, @length, @round) and every spot: Spot {
     if is_in(@round, spot) { is_beyond(way, @start, @goal, spot, @length) }
   }

@@ -5,6 +5,7 @@ import ./clearances { is_tightest, route_cells }
 import ./fairways { Fairway, room_of }
 import ./geometry { Area, Heading, Spot }
 import ./grids { Grid }
+import ./races { Effort }
 import ./routes { Clearance, Waypoints, find_tightest }
 import ./waves { Patch }
 
@@ -63,9 +64,6 @@ pub fn Waters.clearance(edit self, waypoints: Waypoints) -> Clearance {
 // So that a trip needs no more memory than its largest stage.
 pub fn Waters.forget_rooms(edit self) { @rooms = Grid.new() }
 
-// How many blocks have been read for this stage.
-pub fn Waters.block_count(self) -> Size { @rooms.block_count }
-
 // This is none until `room_at` has needed the spot's tile.
 pub fn Waters.known_room(self, spot: Spot) -> Room? { Int(try @rooms.at(spot)) }
 
@@ -73,20 +71,39 @@ pub fn Waters.room_at(edit self, spot: Spot) -> Room {
   claim if succeeds { @is_same_as(old self) }
   claim if succeeds and @sea.is_faithful() { result == room_of(@sea.whole(), @avoided, spot) }
 
-  if @known_room(spot) is some(room) { return room }
-
-  // Asking about such a cell mustn't read its tile, which may be damaged.
-  if @bars(spot) { return 0 }
-  @read_block(spot)
+  @room_without_reading(spot) else @read_block(spot)
 }
 
-// The next cell on this heading, if it has at least the room that's being kept.
-pub fn Waters.step(edit self, from: Spot, heading: Heading, kept: Room) -> Spot? {
+// The next cell on this heading, if it has at least the room that's being kept. A block that has to
+// be read for that is added to `effort`.
+pub fn Waters.step(
+  edit self,
+  from: Spot,
+  heading: Heading,
+  kept: Room,
+  edit effort: Effort,
+) -> Spot? {
   claim if succeeds { @is_same_as(old self) }
   claim if succeeds and @sea.is_faithful() { result == @fairway(kept).step(from, heading) }
 
   next = try from.next(heading)
-  if @room_at(next) >= kept { next } else { none }
+  room = @room_without_reading(next) else {
+    effort.blocks += 1
+    @read_block(next)
+  }
+
+  if room >= kept { next } else { none }
+}
+
+fn Waters.room_without_reading(self, spot: Spot) -> Room? {
+  claim if @sea.is_faithful() and result is some(room) {
+    room == room_of(@sea.whole(), @avoided, spot)
+  }
+
+  if @known_room(spot) is some(room) { return room }
+
+  // Asking about such a cell mustn't read its tile, which may be damaged.
+  if @bars(spot) { 0 } else { none }
 }
 
 // Whether the spot is avoided or off the chart.
