@@ -6,8 +6,8 @@ import ./coasts { are_joined }
 import ./fairways { Fairway, goes_by_the_shoals, is_safe, is_tightest_of, is_widest }
 import ./geometry { Area, Spot }
 import ./routes { Clearance, Waypoints }
-import ./sights { is_clear, straighten }
-import ./tracks { shortest_track }
+import ./sights { is_clear }
+import ./tracks { shortest_route }
 import ./walks
 import ./waters { Room, Waters, open_water }
 import ./waves { Patch }
@@ -105,20 +105,7 @@ fn shortest(edit waters: Waters, from: Spot, to: Spot, kept: Room) -> Waypoints?
   }
 
   if not are_joined(edit waters, from, to, kept) { return none }
-  proof if waters.sea.is_faithful() { walks.joined_both_ways(way, from, to) }
-
-  track = shortest_track(edit waters, from, to, kept)
-
-  // What no walk can beat, no route can.
-  proof walks.routes_are_no_better(way, from, to, track.length)
-  var waypoints = straighten(edit waters, track.turns, kept)
-  if track.turns[0] != from {
-    proof if waters.sea.is_faithful() { fairways.a_route_runs_both_ways(way, to, from, waypoints) }
-    waypoints = waypoints.reversed()
-  }
-
-  if routes.length(waypoints) != track.length { panic("the legs are as short as the track") }
-  waypoints
+  shortest_route(edit waters, from, to, kept)
 }
 
 fn widest(edit waters: Waters, from: Spot, to: Spot) -> (Waypoints, Clearance)? {

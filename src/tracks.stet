@@ -10,8 +10,10 @@ import ./fairways { Fairway }
 import ./geometry { Heading, Spot }
 import ./grids { Grid }
 import ./races { Effort, Race, Racer }
+import ./routes { Waypoints }
+import ./sights { straighten }
 import ./soundness { steps }
-import ./walks { Count, needs, reaches }
+import ./walks { Count, joins, needs, reaches }
 import ./waters { Room, Waters }
 
 type Search {
@@ -31,6 +33,31 @@ type Search {
 
 // `turns` has the track's ends, and the cells between them where it turns.
 pub data Track { turns: List<Spot>, length: Int }
+
+// A shortest track, straightened into legs that run from `from`. The ends have to be joined.
+pub fn shortest_route(edit waters: Waters, from: Spot, to: Spot, kept: Room) -> Waypoints {
+  spec way = (old waters).fairway(kept)
+  proved require if waters.sea.is_faithful() { joins(waters.fairway(kept), from, to) }
+  claim if succeeds { waters.is_same_as(old waters) }
+  claim if succeeds and waters.sea.is_faithful() { way.is_shortest(from, to, result) }
+
+  proof if waters.sea.is_faithful() { walks.joined_both_ways(way, from, to) }
+  track = shortest_track(edit waters, from, to, kept)
+
+  // What no walk can beat, no route can.
+  proof walks.routes_are_no_better(way, from, to, track.length)
+
+  // Straightening from the other end would pick other waypoints, so a track is straightened the way
+  // that it was found, and only then turned around.
+  var waypoints = straighten(edit waters, track.turns, kept)
+  if track.turns[0] != from {
+    proof if waters.sea.is_faithful() { fairways.a_route_runs_both_ways(way, to, from, waypoints) }
+    waypoints = waypoints.reversed()
+  }
+
+  if routes.length(waypoints) != track.length { panic("the legs are as short as the track") }
+  waypoints
+}
 
 // The ends have to be joined. The track may run from either of them.
 pub fn shortest_track(edit waters: Waters, from: Spot, to: Spot, kept: Room) -> Track {
