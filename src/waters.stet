@@ -71,12 +71,16 @@ pub fn Waters.room_at(edit self, spot: Spot) -> Room {
   claim if succeeds { @is_same_as(old self) }
   claim if succeeds and @sea.is_faithful() { result == room_of(@sea.whole(), @avoided, spot) }
 
-  @room_without_reading(spot) else @read_block(spot)
+  if @known_room(spot) is some(room) { return room }
+
+  // Asking about such a cell mustn't read its tile, which may be damaged.
+  if @bars(spot) { return 0 }
+  @read_block(spot)
 }
 
 // The next cell on this heading, if it has at least the room that's being kept. A block that has to
-// be read for that is added to `effort`.
-pub fn Waters.step(
+// be read for that is added to `effort`. This is inline since following a coast does little else.
+pub inline fn Waters.step(
   edit self,
   from: Spot,
   heading: Heading,
@@ -87,23 +91,12 @@ pub fn Waters.step(
   claim if succeeds and @sea.is_faithful() { result == @fairway(kept).step(from, heading) }
 
   next = try from.next(heading)
-  room = @room_without_reading(next) else {
-    effort.blocks += 1
-    @read_block(next)
+  room = @known_room(next) else {
+    if not @bars(next) { effort.blocks += 1 }
+    @room_at(next)
   }
 
   if room >= kept { next } else { none }
-}
-
-fn Waters.room_without_reading(self, spot: Spot) -> Room? {
-  claim if @sea.is_faithful() and result is some(room) {
-    room == room_of(@sea.whole(), @avoided, spot)
-  }
-
-  if @known_room(spot) is some(room) { return room }
-
-  // Asking about such a cell mustn't read its tile, which may be damaged.
-  if @bars(spot) { 0 } else { none }
 }
 
 // Whether the spot is avoided or off the chart.
