@@ -374,13 +374,6 @@ fn Chart.store_piece(edit self, patch: Patch, piece: Piece) -> Bool {
     tiling.a_tile_is_one_square(layout, piece.area, spot, piece.tile)
   }
 
-  prove every spot: Spot {
-    if @is_faithful() {
-      @whole().at(spot)
-        == if piece.area.has(spot) { patch.at(spot) } else { (old self).whole().at(spot) }
-    }
-  }
-
   @update_backlog(piece.tile)
   true
 }

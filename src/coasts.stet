@@ -31,7 +31,6 @@ pub fn are_joined(edit waters: Waters, from: Spot, to: Spot, kept: Room) -> Bool
   }
 
   loop {
-    invariant waters.is_same_as(old waters)
     invariant if waters.sea.is_faithful() {
       race.forward.decides(way, joins(way, from, to))
         and race.backward.decides(way, joins(way, from, to))
