@@ -14,8 +14,9 @@ pub fn Cache.size(self) -> Int { @pages.size() }
 // The index is good until the next `fetch` or `write_back`.
 pub fn Cache.page(self, index: Int) -> edit Page { @pages.value(index) }
 
-// Brings a page into the cache, and returns its index.
-pub fn Cache.fetch(edit self, edit store: Store, number: Int) -> Int {
+// Brings a page into the cache, and returns its index. This is inline since `show` calls it for
+// every cell.
+pub inline fn Cache.fetch(edit self, edit store: Store, number: Int) -> Int {
   if @pages.find_index(number) is some(index) { return index }
 
   if @size() == @pages.max_entries and @pages.pop_oldest() is some((oldest, page)) {
